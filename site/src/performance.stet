@@ -1,0 +1,103 @@
+// One go at a quarrel. Only two things can happen in it: a beat passes, or the player waits.
+import ./harmony { Pitch, Verdict, is_peaceful, judge }
+import ./part { Part }
+import ./quarrel { Quarrel }
+
+// `beat` is the one that's sounding. It's negative during the count-in.
+pub type Performance {
+  pub readonly bassoon: List<Pitch>,
+  pub readonly clarinet: Part,
+  pub readonly beat: Int,
+}
+  // The waits are never overspent, so the clarinet has time for all of its notes.
+  claim @clarinet.order.size <= @bassoon.size
+  claim @beat <= @bassoon.size
+
+pub fn Performance.new(quarrel: Quarrel, count_in: u8 = 0) -> Performance {
+  claim result.bassoon == quarrel.bassoon and result.clarinet.notes == quarrel.original.notes
+  claim result.waits_left() == quarrel.waits() and result.beat == -Int(count_in)
+
+  proof never_skips(quarrel.original, 0, quarrel.bassoon.size - 1)
+  Performance {
+    bassoon: quarrel.bassoon,
+    clarinet: Part(quarrel.original.notes),
+    beat: -Int(count_in),
+  }
+}
+
+pub fn Performance.waits_left(self) -> Int { @bassoon.size - @clarinet.beats() }
+
+pub fn Performance.is_over(self) -> Bool { @beat == @bassoon.size }
+
+// For the beats to come, this is how they'll sound if the player waits no more.
+pub fn Performance.verdicts(self) -> List<Verdict> { judge(@bassoon, @clarinet.line()) }
+
+pub fn Performance.can_wait(self) -> Bool { 0 <= @beat < @clarinet.beats() and @waits_left() > 0 }
+
+// Spends a wait on the note that's sounding, if there's such a note and a wait to spend.
+pub fn Performance.wait(edit self) {
+  claim @bassoon == old @bassoon and @beat == old @beat and @clarinet.notes == old @clarinet.notes
+  claim if old @can_wait() {
+    @waits_left() == old @waits_left() - 1
+      and (every beat in 0..=@beat { @clarinet.order[beat] == (old @clarinet).order[beat] })
+      and (every beat in @beat + 1..@clarinet.beats() {
+        @clarinet.order[beat] == (old @clarinet).order[beat - 1]
+      })
+  } else {
+    identical(self, old self)
+  }
+
+  if @can_wait() { @clarinet.linger(@beat) }
+}
+
+// Goes on to the next beat. While the button is held, a note that would end here lingers instead.
+pub fn Performance.advance(edit self, is_holding: Bool) {
+  claim @bassoon == old @bassoon and @clarinet.notes == old @clarinet.notes
+  claim @beat == min(old @beat + 1, @bassoon.size)
+  claim if not is_holding { @clarinet == old @clarinet }
+  claim if is_holding and old @can_wait() { @clarinet.is_wait(@beat) }
+  claim old @waits_left() - @waits_left() is 0 | 1
+
+  if @is_over() { return }
+  if is_holding and not @clarinet.is_wait(@beat + 1) { @wait() }
+  @beat += 1
+}
+
+// Plays a quarrel perfectly, by the player's own moves. Its claims show that each one can be won.
+pub fn restore(quarrel: Quarrel) -> Performance {
+  claim result.is_over() and result.waits_left() == 0
+  claim result.bassoon == quarrel.bassoon and result.clarinet == quarrel.original
+  claim is_peaceful(result.verdicts())
+
+  goal = quarrel.original
+  var performance = Performance(quarrel)
+  for beat in 0..goal.beats() - 1 {
+    invariant performance.beat == beat and performance.bassoon == quarrel.bassoon
+    invariant performance.clarinet.notes == goal.notes
+    invariant follows_then_rushes(performance.clarinet, goal, beat)
+
+    proof never_skips(goal, beat + 1, goal.beats() - 1)
+    if goal.is_wait(beat + 1) { performance.wait() }
+    performance.advance(false)
+  }
+
+  performance.advance(false)
+  performance
+}
+
+// The part is the same as `goal` up to `beat`, and has no waits after it.
+spec fn follows_then_rushes(part: Part, goal: Part, beat: Int) -> Bool {
+  0 <= beat < goal.order.size
+    and part.order.size == beat + goal.notes.size - goal.order[beat]
+    and (every earlier in 0..=beat { part.order[earlier] == goal.order[earlier] })
+    and (every later in beat..part.order.size {
+      part.order[later] == goal.order[beat] + later - beat
+    })
+}
+
+proof fn never_skips(part: Part, from: Int, to: Int) {
+  require 0 <= from <= to < part.order.size
+  claim part.order[to] - part.order[from] <= to - from
+
+  if from < to { never_skips(part, from, to - 1) }
+}
