@@ -1,0 +1,45 @@
+// Points and stars.
+import ./harmony { Verdict, is_peaceful }
+import ./performance { Performance }
+import ./quarrel { Quarrel }
+
+pub const harmony_points = 10
+pub const sigh_bonus = 15
+
+pub table points_for(verdict: Verdict) -> Int {
+  :harmony         => harmony_points
+  :sigh            => harmony_points + sigh_bonus
+  :clash or :alone => 0
+}
+
+claim points_for(:sigh) > points_for(:harmony) > points_for(:clash)
+
+pub fn points(verdicts: [Verdict]) -> Int { verdicts.sum(points_for) }
+
+// A beat counts once it's over, since until then a wait could still decide whether it resolves.
+pub fn settled(performance: Performance) -> List<Verdict> {
+  performance.verdicts()[..max(performance.beat, 0)]
+}
+
+pub fn sour_beats(verdicts: [Verdict]) -> Int { verdicts.count(verdict => verdict.is_sour()) }
+
+pub table Outcome | stars: Int | title: Str {
+  feud            | 0          | "Still quarreling"
+  truce           | 1          | "An uneasy truce"
+  peace           | 2          | "Peace at last"
+  bliss           | 3          | "Perfect harmony"
+}
+
+pub fn outcome(quarrel: Quarrel, verdicts: [Verdict]) -> Outcome {
+  claim (result is :peace | :bliss) == is_peaceful(verdicts)
+  claim if verdicts == quarrel.original_verdicts() { result == :bliss }
+
+  // Nobody gets a star for just listening.
+  claim if verdicts == quarrel.rushed_verdicts() { result == :feud }
+
+  if is_peaceful(verdicts) {
+    return if points(verdicts) >= points(quarrel.original_verdicts()) { :bliss } else { :peace }
+  }
+
+  if sour_beats(verdicts) * 2 <= sour_beats(quarrel.rushed_verdicts()) { :truce } else { :feud }
+}
