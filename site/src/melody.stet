@@ -21,7 +21,7 @@ pub fn write_melody(edit rng: Rng, ground: Ground, waits: [Bool]) -> Part? {
   var drafts: List<Draft> = [Draft { line: [], merit: 0.0 }]
   for _ in waits {
     // A whim for each pitch makes the same ground give a different tune each time.
-    whims = List.filled_by(12, _ => rng.float() * 2.0)
+    whims = List.filled_by(12, _ => rng.float() * 3.0)
     var longer = List<Draft>()
     for draft in drafts {
       for pitch in plan.choices(draft.line) {
