@@ -1,0 +1,12 @@
+main {
+  display: flex;
+  flex-direction: column;
+  min-height: 100dvh;
+  padding: 0.9rem max(0.75rem, 50vw - 36rem);
+  background: none;
+  color: var(--ink);
+  outline: none;
+}
+
+header { display: flex; flex-wrap: wrap; align-items: center; justify-content: space-between; gap: 0.5rem 1rem; }
+h1 { margin: 0; font-size: clamp(1.6rem, 4vw, 2.3rem); font-style: italic; letter-spacing: -0.02em; }

@@ -1,0 +1,27 @@
+// Helpers that read the page back. The first scene's duet has a wait on beats 4 and 10:
+//
+//   beat      0 1 2 3 4 5 6 7 8 9 10 11 12 13 14 15 16
+//   duet      E C D G - F G E C A -  G  A  C  D  B  C
+//   rushed    E C D G F G E C A G A  C  D  B  C
+//   bassoon   C E G B A - E G A - E  G  F  A  G  G  C
+import test_tabs { BrowserTab, css }
+
+pub const rushed = ".....x.x.xxx.xx__"
+pub const restored = "....s.....s......"
+
+// A letter for each beat that's drawn: "." for harmony, "s" for a sigh, "x" for a clash and "_" for
+// alone.
+pub fn drawn_verdicts(tab: BrowserTab) -> Text {
+  var letters = ""
+  for beat in 0..tab.count(css(".beat")) {
+    for (name, letter) in [("harmony", "."), ("sigh", "s"), ("clash", "x"), ("alone", "_")] {
+      if tab.count(css(".beat.{name}[data-beat='{beat}']")) == 1 { letters.add(letter) }
+    }
+  }
+
+  letters
+}
+
+pub fn drawn_notes(tab: BrowserTab, voice: Str) -> Text {
+  tab.texts(css(".{voice} .note text")).join(" ")
+}

@@ -1,0 +1,70 @@
+.score {
+  --playhead: max(22%, 6rem);
+  position: relative;
+  overflow: clip;
+  border-radius: 22px;
+  background: linear-gradient(#2b2142, var(--night));
+  box-shadow: 0 18px 40px -22px var(--night);
+  user-select: none;
+}
+
+.window { overflow: auto hidden; scrollbar-color: #8d7fb0 transparent; }
+
+.window > svg {
+  display: block;
+  height: clamp(220px, 42dvh, 420px);
+  max-width: none;
+  margin-inline: auto;
+}
+
+.rolling .window { overflow: clip; }
+.rolling .window > svg { margin-inline: var(--playhead) 0; will-change: translate; }
+
+/* This also shades what has been played. */
+.playhead {
+  position: absolute;
+  inset: 0 auto 0 0;
+  width: var(--playhead);
+  border-right: 2px solid #fff7e8cc;
+  background: linear-gradient(to right, #1d1730e6, #1d173000);
+}
+
+text { font-size: 14px; font-weight: 700; text-anchor: middle; dominant-baseline: central; }
+
+.clarinet { color: var(--clarinet); }
+.bassoon { color: var(--bassoon); }
+.harmony { color: var(--harmony); }
+.sigh { color: var(--sigh); }
+.clash { color: var(--clash); }
+.alone { color: #a79cc4; }
+
+.note { transition: translate 0.16s ease-out; }
+.note rect { fill: currentColor; transition: width 0.16s ease-out; }
+.note path { fill: none; stroke: currentColor; stroke-width: 2.5; opacity: 0.6; }
+.note text, .note circle { fill: var(--night); }
+.note.now rect { stroke: white; stroke-width: 3; filter: drop-shadow(0 0 9px currentColor); }
+
+.beat, .mark { fill: currentColor; }
+.mark.alone { fill: none; stroke: currentColor; stroke-width: 2; }
+.glow { opacity: 0.13; transition: opacity 0.5s; }
+.sigh .glow { opacity: 0.22; }
+.now .glow { opacity: 0.45; transition-duration: 0.05s; }
+
+.bolt, .gap { fill: none; stroke: currentColor; stroke-linecap: round; stroke-linejoin: round; }
+.bolt { stroke-width: 3.5; }
+.gap { stroke-width: 2; stroke-dasharray: 1 9; }
+.now .bolt { stroke-width: 6; filter: drop-shadow(0 0 8px currentColor); }
+
+.legend {
+  display: flex;
+  flex-wrap: wrap;
+  justify-content: center;
+  gap: 0.3rem 1.3rem;
+  margin: 0.7rem 0 0;
+  padding: 0;
+  font-size: 0.82rem;
+  color: var(--soft-ink);
+}
+
+.legend li { display: flex; align-items: center; gap: 0.4rem; margin: 0; }
+.legend svg { width: 1.3rem; border-radius: 50%; background: var(--night); }

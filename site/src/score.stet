@@ -1,0 +1,134 @@
+// The score: both lines, and how they get on at each beat.
+import ./harmony { Pitch, Verdict }
+import ./keys { note_name }
+import ./notation {
+  Span, Voice, bassoon_spans, beat_width, clarinet_spans, height, middle_of, zigzag,
+}
+import ./performance { Performance }
+import ./scoring { sigh_bonus, sour_beats }
+
+// With a `position`, in beats, the score rolls past a playhead. Without one it lies still, to be
+// read.
+pub view Score(performance: Performance, position: F64?) {
+  live beats = performance.bassoon.size
+  live sounding = position.map(at => at.floor().to_int_clamped(-1, @beats)) else -1
+  live sour = sour_beats(performance.verdicts())
+
+  <div class="score" class.rolling={position is not none}>
+    // The key puts the scroll bar back at the start when the score begins to roll.
+    <div class="window" key={position is none}>
+      <svg
+        viewBox="0 0 {@beats * beat_width} {height}"
+        role="img"
+        aria-label="The score, with {@sour.with_noun("sour beat", "sour beats")} out of {@beats}"
+        style.aspect-ratio="{@beats * beat_width} / {height}"
+        style.translate="{-100.0 * (position else 0.0) / F64(@beats)}%"
+      >
+        <Lines performance={performance} sounding={@sounding}/>
+      </svg>
+    </div>
+    if position is not none { <div class="playhead"></div> }
+  </div>
+}
+
+view Lines(performance: Performance, sounding: Int) {
+  live high_line = performance.clarinet.line()
+
+  for beat, verdict in performance.verdicts() key beat {
+    <g
+      class="beat {verdict.name}"
+      class.now={beat == sounding}
+      data-beat={beat}
+      transform="translate({middle_of(beat)} 0)"
+    >
+      <Bond
+        verdict={verdict}
+        top={Voice.clarinet.y(@high_line.get(beat) else 72) + 16}
+        bottom={Voice.bassoon.y(performance.bassoon[beat]) - 16}
+      />
+    </g>
+  }
+  <Melody voice={:bassoon} spans={bassoon_spans(performance.bassoon)} sounding={sounding}/>
+  <Melody voice={:clarinet} spans={clarinet_spans(performance.clarinet)} sounding={sounding}/>
+}
+
+// What passes between the two notes of a beat.
+view Bond(verdict: Verdict, top: Int, bottom: Int) {
+  middle = (top + bottom) / 2
+
+  match verdict {
+    :harmony => {
+      <rect class="glow" x="-19" y={top} width="38" height={bottom - top} rx="10"/>
+      <g transform="translate(0 {middle})"><Mark verdict={verdict}/></g>
+    }
+    :sigh => {
+      <rect class="glow" x="-19" y={top} width="38" height={bottom - top} rx="10"/>
+      <g transform="translate(0 {middle - 8}) scale(1.4)"><Mark verdict={verdict}/></g>
+      <text y={middle + 16}>"+{sigh_bonus}"</text>
+    }
+    :clash => <path class="bolt" d={zigzag(top, bottom)}/>
+    :alone => {
+      <path class="gap" d="M 0 {top} V {bottom}"/>
+      <g transform="translate(0 {top - 16})"><Mark verdict={verdict}/></g>
+    }
+  }
+}
+
+// Each verdict has a shape as well as a color.
+view Mark(verdict: Verdict) {
+  <g class="mark {verdict.name}">
+    match verdict {
+      :harmony => <circle r="5"/>
+      :sigh => <path d="M 0 8 C -14 -1 -6 -12 0 -4 C 6 -12 14 -1 0 8 Z"/>
+      :clash => <path d="M 3 -10 L -7 2 H -1 L -3 10 L 7 -2 H 1 Z"/>
+      :alone => <circle r="6"/>
+    }
+  </g>
+}
+
+view Melody(voice: Voice, spans: [Span], sounding: Int) {
+  <g class={voice.name}>
+    for index, span in spans key index {
+      <Note
+        voice={voice}
+        span={span}
+        previous={spans.get(index - 1)?.pitch}
+        is_sounding={span.covers(sounding)}
+      />
+    }
+  </g>
+}
+
+view Note(voice: Voice, span: Span, previous: Pitch?, is_sounding: Bool) {
+  y = voice.y(span.pitch)
+
+  <g class="note" class.now={is_sounding} style.translate="{span.start * beat_width}px {y}px">
+    if previous is some(pitch) {
+      drop = voice.y(pitch) - y
+      <path d="M -10 {drop} C 4 {drop} -4 0 10 0"/>
+    }
+    <rect x="10" y="-12" width={span.beats * beat_width - 20} height="24" rx="12"/>
+    <text x={middle_of(0)}>{note_name(span.pitch)}</text>
+    if voice == :clarinet {
+      for wait in 1..span.beats { <circle cx={middle_of(wait)} r="4"/> }
+    }
+  </g>
+}
+
+table caption(verdict: Verdict) -> Str {
+  :harmony => "Harmony"
+  :sigh    => "Sigh: a clash that steps down to harmony"
+  :clash   => "Clash"
+  :alone   => "Bassoon left alone"
+}
+
+pub view Legend() {
+  <ul class="legend">
+    for verdict in Verdict.all {
+      <li>
+        <svg viewBox="-13 -13 26 26" aria-hidden="true"><Mark verdict={verdict}/></svg>
+        {caption(verdict)}
+      </li>
+    }
+  </ul>
+}
