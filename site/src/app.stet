@@ -1,12 +1,17 @@
+import ./controls { Controls }
 import ./game
 import ./score { Legend, Score }
 
 view Page() {
-  <main class="light">
+  <main class="light" on.keydown={controls.key_down(event)} on.keyup={controls.key_up(event)}>
     <header>
       <h1>"Let Me Finish"</h1>
     </header>
-    <Score performance={game.performance} position={none}/>
+    <Score
+      performance={game.performance}
+      position={if game.is_rolling { game.position } else { none }}
+    />
     <Legend/>
+    <Controls/>
   </main>
 }

@@ -3,10 +3,84 @@ import ./composer { compose }
 import ./performance { Performance }
 import ./scenes { scenes }
 
+pub type Phase = ready | playing | paused | over
+
+// A key or a pointer that's holding the button down.
+pub type Grip = key(Text) | pointer(Int)
+
 // Everyone starts with the same tunes.
 const house_seed = 11
+const count_in: u8 = 3
+
+// A stutter that's longer than this slows the music, so that it doesn't cost the player a note.
+const longest_frame_ms = 120.0
 
 pub var scene_index = 0
 pub live scene = scenes[@scene_index]
 pub var quarrel = compose(scenes[0].recipe, house_seed)
 pub var performance = Performance(@quarrel)
+pub var phase = Phase.ready
+
+// Where the playhead is, in beats.
+pub var position = 0.0
+
+var grips = Set<Grip>()
+
+pub live is_holding = @grips.size > 0
+pub live is_rolling = @phase is :playing | :paused
+live beat_seconds = 60.0 / F64(@scene.tempo)
+
+pub fn start() {
+  @performance = Performance(@quarrel, count_in: count_in)
+  resume()
+}
+
+// This takes the current beat from its beginning, to give the player time to react.
+pub fn resume() {
+  enter(:playing)
+  @position = F64(@performance.beat)
+}
+
+pub fn pause() {
+  if @phase == :playing { enter(:paused) }
+}
+
+fn enter(next: Phase) {
+  @phase = next
+  @grips = Set<Grip>()
+}
+
+// A press spends its wait at once, so that even a quick tap counts.
+pub fn press(grip: Grip) {
+  if @phase != :playing { return }
+  if not @is_holding { @performance.wait() }
+  @grips.add(grip)
+}
+
+pub fn release(grip: Grip) { @grips.swap_remove(grip) }
+
+fn next_beat() {
+  @performance.advance(@is_holding)
+  if @performance.is_over() { enter(:over) }
+}
+
+task keep_time {
+  run while @phase == :playing
+
+  var last_frame = await Window.next_frame()
+  loop {
+    now = await Window.next_frame()
+    beat = @position.floor()
+    @position += min(now - last_frame, longest_frame_ms) / 1000.0 / @beat_seconds
+    last_frame = now
+    if @position.floor() > beat { next_beat() }
+  }
+}
+
+// A key that's let go in another window is never reported, and pausing lets go of them all.
+task pause_when_away {
+  loop {
+    await Window.wait_for(["blur", "visibilitychange"])
+    pause()
+  }
+}

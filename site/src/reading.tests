@@ -4,7 +4,7 @@
 //   duet      E C D G - F G E C A -  G  A  C  D  B  C
 //   rushed    E C D G F G E C A G A  C  D  B  C
 //   bassoon   C E G B A - E G A - E  G  F  A  G  G  C
-import test_tabs { BrowserTab, css }
+import test_tabs { BrowserTab, css, open_tab, wait }
 
 pub const rushed = ".....x.x.xxx.xx__"
 pub const restored = "....s.....s......"
@@ -24,4 +24,15 @@ pub fn drawn_verdicts(tab: BrowserTab) -> Text {
 
 pub fn drawn_notes(tab: BrowserTab, voice: Str) -> Text {
   tab.texts(css(".{voice} .note text")).join(" ")
+}
+
+pub fn text_of(tab: BrowserTab, selector: Str) -> Text { tab.texts(css(selector)).join(" | ") }
+
+// Starts the first scene, which has a beat a second, and plays to the middle of `beat`.
+pub fn play_to(beat: Int) -> BrowserTab {
+  tab = open_tab("/")
+  tab.set_frame_rate(10)
+  tab.click("Start")
+  wait(3500ms + 1s * beat)
+  tab
 }

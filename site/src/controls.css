@@ -1,0 +1,51 @@
+.desk {
+  display: grid;
+  grid-template-columns: 1fr minmax(0, 34rem) 1fr;
+  align-items: center;
+  gap: 0.8rem 1rem;
+  min-height: 8.2rem;
+  margin-top: 0.5rem;
+}
+
+.middle { display: flex; align-items: center; justify-content: center; gap: 0.5rem; }
+
+.figure { display: grid; justify-items: center; gap: 0.2rem; font-size: 0.9rem; color: var(--soft-ink); text-align: center; }
+.figure strong { font: 700 2.3rem/1 var(--font-heading); font-variant-numeric: lining-nums tabular-nums; color: var(--ink); }
+
+.tokens { display: flex; flex-wrap: wrap; justify-content: center; gap: 0.25rem; max-width: 12.5rem; }
+.tokens svg { width: 2.3rem; fill: var(--ink); transition: scale 0.25s, opacity 0.25s; }
+.tokens path { fill: none; stroke: var(--ink); stroke-width: 2.4; stroke-linecap: round; }
+.coin { fill: var(--clarinet); stroke: var(--ink); stroke-width: 2; }
+.spent { scale: 0.7; opacity: 0.2; }
+
+.big {
+  display: grid;
+  place-content: center;
+  width: min(100%, 22rem);
+  height: 5.2rem;
+  border: 2.5px solid var(--ink);
+  border-radius: 3rem;
+  background: var(--sigh);
+  box-shadow: 0 6px 0 var(--ink);
+  color: var(--ink);
+  font: italic 700 1.7rem/1.2 var(--font-heading);
+  text-align: center;
+  cursor: pointer;
+  -webkit-user-select: none;
+  user-select: none;
+  transition: translate 0.06s, box-shadow 0.06s, background 0.2s;
+}
+
+.big small { font: 0.85rem var(--font-sans); color: inherit; }
+.big:focus-visible { outline: 2px dotted var(--ink); outline-offset: -9px; }
+.big:active, .held { translate: 0 5px; box-shadow: 0 1px 0 var(--ink); }
+.wait { background: var(--clarinet); touch-action: none; }
+.idle { background: #dfe3e8; }
+
+@media (max-width: 820px) {
+  .desk { grid-template-columns: 1fr 1fr; margin-block: 0.8rem; }
+  .middle { grid-area: 1 / 1 / 2 / 3; }
+  .tokens { max-width: 9rem; }
+  .tokens svg { width: 1.6rem; }
+  .figure strong { font-size: 1.6rem; }
+}

@@ -1,0 +1,106 @@
+// The desk below the score: the waits that are left, the big button and the points.
+import icons { Icon }
+import ./game
+import ./scoring { points, settled }
+
+// Space waits wherever the focus is, so that a stray click can't take the key away from the player.
+pub fn key_down(event: KeyEvent) {
+  if game.phase != :playing { return }
+  match event.key {
+    " " => grip_key(event)
+    "Escape" => game.pause()
+    else => {}
+  }
+}
+
+pub fn key_up(event: KeyEvent) {
+  if game.phase == :playing and event.key == " " { event.prevent_default() }
+  game.release(:key(event.key))
+}
+
+fn grip_key(event: KeyEvent) {
+  event.prevent_default()
+  if not event.repeat { game.press(:key(event.key)) }
+}
+
+pub view Controls() {
+  <div class="desk">
+    <Waits/>
+    <div class="middle">
+      match game.phase {
+        :ready => <BigButton label="Start" note="Let them at it" on.click={game.start()}/>
+        :playing => <WaitButton/>
+        :paused => <BigButton label="Resume" note="Paused" on.click={game.resume()}/>
+        :over => <button on.click={game.start()}>"Try again"</button>
+      }
+    </div>
+    <div class="figure">
+      <strong id="points">{points(settled(game.performance))}</strong>
+      <span id="par">"points · {points(game.quarrel.original_verdicts())} to match"</span>
+    </div>
+  </div>
+}
+
+view Waits() {
+  live left = game.performance.waits_left()
+
+  <div class="figure">
+    <div class="tokens" aria-hidden="true">
+      for token in 0..game.quarrel.waits() {
+        // A fermata, which is the sign for holding a note.
+        <svg viewBox="-16 -16 32 32" class.spent={token >= @left}>
+          <circle class="coin" r="15"/>
+          <path d="M -9 5 A 9 11 0 0 1 9 5"/>
+          <circle cy="3" r="2.4"/>
+        </svg>
+      }
+    </div>
+    <span id="waits">"{@left.with_noun("wait", "waits")} left"</span>
+  </div>
+}
+
+view BigButton(label: Str, note: Str, ...button) {
+  <button class="plain big" aria-label={label} autofocus ...>{label}<small>{note}</small></button>
+}
+
+view WaitButton() {
+  // A screen reader or a voice command sends a click, with no press before it.
+  fn tap() {
+    game.press(:key("click"))
+    game.release(:key("click"))
+  }
+
+  <button class="ghost icon" aria-label="Start over" title="Start over" on.click={game.start()}>
+    <Icon name={icons.rotate_ccw}/>
+  </button>
+
+  // With on.pointermove, the button hears the pointer lift even if it has slid off.
+  <button
+    class="plain big wait"
+    class.held={game.is_holding}
+    class.idle={not game.performance.can_wait()}
+    aria-label="Hold to wait"
+    autofocus
+    on.pointerdown={if event.button == 0 { game.press(:pointer(event.id)) }}
+    on.pointermove={}
+    on.pointerup={game.release(:pointer(event.id))}
+    on.pointercancel={game.release(:pointer(event.id))}
+    on.contextmenu={event.prevent_default()}
+    on.keydown.enter={grip_key(event)}
+    on.click={if event.click_count == 0 { tap() }}
+  >
+    "Hold to wait"
+    <small>{advice()}</small>
+  </button>
+  <button class="ghost icon" aria-label="Pause" title="Pause" on.click={game.pause()}>
+    <Icon name={icons.pause}/>
+  </button>
+}
+
+fn advice() -> Text {
+  performance = game.performance
+  if performance.beat < 0 { return "Starting in {-performance.beat}" }
+  if performance.waits_left() == 0 { return "No waits left" }
+
+  if performance.can_wait() { "This button, or Space" } else { "The clarinet has finished" }
+}

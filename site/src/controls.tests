@@ -1,0 +1,102 @@
+import test_tabs { css, wait }
+import ./reading { drawn_notes, drawn_verdicts, play_to, restored, rushed, text_of }
+
+with test_tabs
+
+test "two taps in the right places restore the duet" {
+  tab = play_to(3)
+  expect text_of(tab, ".note.now text") == "B | G"
+  tab.press("space")
+  expect text_of(tab, "#waits") == "1 wait left" and tab.count(css(".spent")) == 1
+  expect text_of(tab, "#points") == "30"
+  wait(6s)
+  expect text_of(tab, "#points") == "105"
+  tab.click("Hold to wait")
+  expect drawn_verdicts(tab) == restored and tab.is_visible("No waits left")
+  expect drawn_notes(tab, "clarinet") == "E C D G F G E C A G A C D B C"
+  wait(8s)
+  expect text_of(tab, "#points") == "200" and text_of(tab, "#par") == "points · 200 to match"
+}
+
+test "one click, tap or key spends one wait" {
+  tab = play_to(0)
+  match each(0..4) {
+    0 => tab.click("Hold to wait")
+    1 => tab.tap("Hold to wait")
+    2 => tab.press("enter")
+    else => tab.press("space")
+  }
+
+  wait(3s)
+  expect text_of(tab, "#waits") == "1 wait left"
+}
+
+test "holding spends a wait on each beat, while the bassoon carries on" {
+  tab = play_to(0)
+  tab.key_down("space")
+  tab.key_repeat("space")
+  wait(1s)
+  expect text_of(tab, "#waits") == "1 wait left"
+  wait(1s)
+  expect text_of(tab, "#waits") == "0 waits left" and text_of(tab, ".note.now text") == "G | E"
+  expect tab.attribute(css(".clarinet .now rect"), "width") == "172"
+  wait(1s)
+  expect text_of(tab, ".note.now text") == "B | C"
+}
+
+test "a press costs nothing during the count-in, or once the clarinet has finished" {
+  tab = play_to(-2)
+  expect tab.is_visible("Starting in 2")
+  tab.press("space")
+  wait(17s)
+  expect tab.is_visible("The clarinet has finished")
+  tab.press("space")
+  expect text_of(tab, "#waits") == "2 waits left"
+}
+
+test "a finger that slides off or is interrupted lets go" {
+  tab = play_to(0)
+  tab.finger_down("Hold to wait", 100.0, 30.0)
+  if each(true, false) {
+    tab.cancel_touch()
+  } else {
+    tab.finger_move("Hold to wait", 100.0, -150.0)
+    tab.finger_up()
+  }
+
+  wait(3s)
+  expect text_of(tab, "#waits") == "1 wait left"
+}
+
+test "two keys at once are one hold, which lasts until both are up" {
+  tab = play_to(0)
+  tab.key_down("space")
+  tab.key_down("enter")
+  tab.key_up("space")
+  expect text_of(tab, "#waits") == "1 wait left"
+  wait(2s)
+  expect text_of(tab, "#waits") == "0 waits left"
+}
+
+test "leaving the tab pauses the music and lets go of the button" {
+  tab = play_to(2)
+  tab.key_down("space")
+  tab.hide()
+  wait(10s)
+  tab.show()
+  wait(10s)
+  expect text_of(tab, "#points") == "20"
+  tab.click("Resume")
+  wait(3s)
+  expect text_of(tab, "#waits") == "1 wait left"
+}
+
+test "starting over gives the waits back, and Space still waits afterward" {
+  tab = play_to(2)
+  tab.press("space")
+  tab.click("Start over")
+  expect drawn_verdicts(tab) == rushed and text_of(tab, "#points") == "0"
+  wait(3500ms)
+  tab.press("space")
+  expect text_of(tab, "#waits") == "1 wait left"
+}
