@@ -1,6 +1,9 @@
 import ./controls { Controls }
 import ./game
 import ./score { Legend, Score }
+import ./speaker { Speaker, Synthesizer }
+
+with Speaker = Synthesizer {}
 
 view Page() {
   <main class="light" on.keydown={controls.key_down(event)} on.keyup={controls.key_up(event)}>

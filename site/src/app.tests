@@ -1,5 +1,5 @@
-import test_tabs { open_tab }
-import ./reading { drawn_notes, drawn_verdicts, rushed }
+import test_tabs { open_tab, wait }
+import ./reading { drawn_notes, drawn_verdicts, play_to, rushed, text_of }
 
 with test_tabs
 
@@ -8,4 +8,12 @@ test "the score shows both tunes, and where they clash" {
   expect drawn_notes(tab, "clarinet") == "E C D G F G E C A G A C D B C"
   expect drawn_notes(tab, "bassoon") == "C E G B A E G A E G F A G G C"
   expect drawn_verdicts(tab) == rushed
+}
+
+test "the real synthesizer gets through ticks, clashes, a sigh and the bassoon alone" {
+  set_time_limit(120s)
+  tab = play_to(3)
+  tab.press("space")
+  wait(15s)
+  expect text_of(tab, "#points") != "0" and tab.is_visible("Try again")
 }

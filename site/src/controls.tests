@@ -1,7 +1,8 @@
 import test_tabs { css, wait }
-import ./reading { drawn_notes, drawn_verdicts, play_to, restored, rushed, text_of }
+import ./reading { Silence, drawn_notes, drawn_verdicts, play_to, restored, rushed, text_of }
+import ./speaker { Speaker }
 
-with test_tabs
+with test_tabs, Speaker = Silence {}
 
 test "two taps in the right places restore the duet" {
   tab = play_to(3)

@@ -2,6 +2,8 @@
 import ./composer { compose }
 import ./performance { Performance }
 import ./scenes { scenes }
+import ./sounding { sounding_at }
+import ./speaker { Speaker }
 
 pub type Phase = ready | playing | paused | over
 
@@ -28,6 +30,8 @@ var grips = Set<Grip>()
 
 pub live is_holding = @grips.size > 0
 pub live is_rolling = @phase is :playing | :paused
+pub live beat = @position.floor().to_int() else panic("the playhead is finite")
+pub live heard = if @phase == :playing { sounding_at(@performance, @beat) } else { none }
 live beat_seconds = 60.0 / F64(@scene.tempo)
 
 pub fn start() {
@@ -39,6 +43,7 @@ pub fn start() {
 pub fn resume() {
   enter(:playing)
   @position = F64(@performance.beat)
+  sound_beat()
 }
 
 pub fn pause() {
@@ -48,6 +53,9 @@ pub fn pause() {
 fn enter(next: Phase) {
   @phase = next
   @grips = Set<Grip>()
+
+  // The last chord is left to ring.
+  if next != :over { Speaker.hush() }
 }
 
 // A press spends its wait at once, so that even a quick tap counts.
@@ -61,7 +69,16 @@ pub fn release(grip: Grip) { @grips.swap_remove(grip) }
 
 fn next_beat() {
   @performance.advance(@is_holding)
-  if @performance.is_over() { enter(:over) }
+  if @performance.is_over() { enter(:over) } else { sound_beat() }
+}
+
+fn sound_beat() {
+  late = (@position - F64(@beat)) * @beat_seconds
+  if @heard is some(heard) {
+    Speaker.play(heard, if heard.is_last { 2.0 * @beat_seconds } else { @beat_seconds }, late)
+  } else {
+    Speaker.tick(late)
+  }
 }
 
 task keep_time {
@@ -70,10 +87,10 @@ task keep_time {
   var last_frame = await Window.next_frame()
   loop {
     now = await Window.next_frame()
-    beat = @position.floor()
+    last_beat = @beat
     @position += min(now - last_frame, longest_frame_ms) / 1000.0 / @beat_seconds
     last_frame = now
-    if @position.floor() > beat { next_beat() }
+    if @beat > last_beat { next_beat() }
   }
 }
 

@@ -5,6 +5,8 @@
 //   rushed    E C D G F G E C A G A  C  D  B  C
 //   bassoon   C E G B A - E G A - E  G  F  A  G  G  C
 import test_tabs { BrowserTab, css, open_tab, wait }
+import ./sounding { Sounding }
+import ./speaker { Speaker }
 
 pub const rushed = ".....x.x.xxx.xx__"
 pub const restored = "....s.....s......"
@@ -35,4 +37,12 @@ pub fn play_to(beat: Int) -> BrowserTab {
   tab.click("Start")
   wait(3500ms + 1s * beat)
   tab
+}
+
+pub data Silence {}
+
+pub Silence is Speaker {
+  fn tick(self, _late: F64) {}
+  fn play(self, _sounding: Sounding, _seconds: F64, _late: F64) {}
+  fn hush(self) {}
 }

@@ -1,0 +1,30 @@
+import test_tabs { wait }
+import ./keys { note_name }
+import ./reading { Silence, play_to }
+import ./sounding { Tone }
+
+with test_tabs, Speaker = Silence {}
+
+fn played() -> List<Sounding> { Speaker.play.calls.map(call => call.args.sounding) }
+
+fn spell(tones: [Tone]) -> Text {
+  tones.map(tone => if tone.is_tied { "-" } else { note_name(tone.pitch) }).join(" ")
+}
+
+test "the notes that sound are the ones on the score, and a bell rings as a sigh resolves" {
+  tab = play_to(3)
+  tab.press("space")
+  wait(20s)
+  expect Speaker.tick.calls.size == 3
+  expect spell(played().filter_map(heard => heard.clarinet)) == "E C D G - F G E C A G A C D B C"
+  expect spell(played().map(heard => heard.bassoon)) == "C E G B A - E G A - E G F A G G C"
+  expect played().find_where(heard => heard.resolves_sigh) == 5
+}
+
+test "pausing stops the sound" {
+  tab = play_to(1)
+  hushes = Speaker.hush.calls.size
+  tab.press("escape")
+  wait(5s)
+  expect Speaker.hush.calls.size == hushes + 1 and played().size == 2
+}
