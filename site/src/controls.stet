@@ -1,13 +1,13 @@
 // The desk below the score: the waits that are left, the big button and the points.
 import icons { Icon }
 import ./game
+import ./review { Review }
 import ./scoring { points, settled }
 
 // Space waits wherever the focus is, so that a stray click can't take the key away from the player.
 pub fn key_down(event: KeyEvent) {
-  if game.phase != :playing { return }
   match event.key {
-    " " => grip_key(event)
+    " " if game.phase == :playing => grip_key(event)
     "Escape" => game.pause()
     else => {}
   }
@@ -31,7 +31,7 @@ pub view Controls() {
         :ready => <BigButton label="Start" note="Let them at it" on.click={game.start()}/>
         :playing => <WaitButton/>
         :paused => <BigButton label="Resume" note="Paused" on.click={game.resume()}/>
-        :over => <button on.click={game.start()}>"Try again"</button>
+        :over | :replaying => <Review/>
       }
     </div>
     <div class="figure">

@@ -1,11 +1,12 @@
 // The state of the game, and the moves that change it.
 import ./composer { compose }
+import ./harmony { is_peaceful }
 import ./performance { Performance }
 import ./scenes { scenes }
 import ./sounding { sounding_at }
 import ./speaker { Speaker }
 
-pub type Phase = ready | playing | paused | over
+pub type Phase = ready | playing | paused | over | replaying
 
 // A key or a pointer that's holding the button down.
 pub type Grip = key(Text) | pointer(Int)
@@ -13,6 +14,9 @@ pub type Grip = key(Text) | pointer(Int)
 // Everyone starts with the same tunes.
 const house_seed = 11
 const count_in: u8 = 3
+
+// With nothing to react to, a playback can go this many beats a minute faster.
+const playback_haste = 44
 
 // A stutter that's longer than this slows the music, so that it doesn't cost the player a note.
 const longest_frame_ms = 120.0
@@ -29,12 +33,15 @@ pub var position = 0.0
 var grips = Set<Grip>()
 
 pub live is_holding = @grips.size > 0
-pub live is_rolling = @phase is :playing | :paused
+pub live is_rolling = @phase is :playing | :paused | :replaying
+pub live is_reconciled = @performance.is_over() and is_peaceful(@performance.verdicts())
+live is_sounding = @phase is :playing | :replaying
 pub live beat = @position.floor().to_int() else panic("the playhead is finite")
-pub live heard = if @phase == :playing { sounding_at(@performance, @beat) } else { none }
-live beat_seconds = 60.0 / F64(@scene.tempo)
+pub live heard = if @is_sounding { sounding_at(@performance, @beat) } else { none }
+live beat_seconds = 60.0 / F64(@scene.tempo + if @phase == :replaying { playback_haste } else { 0 })
 
 pub fn start() {
+  Speaker.hush()
   @performance = Performance(@quarrel, count_in: count_in)
   resume()
 }
@@ -47,15 +54,23 @@ pub fn resume() {
 }
 
 pub fn pause() {
-  if @phase == :playing { enter(:paused) }
+  match @phase {
+    :playing => enter(:paused)
+    :replaying => enter(:over)
+    else => return
+  }
+
+  Speaker.hush()
+}
+
+pub fn replay(beats_of_silence: F64 = 1.0) {
+  enter(:replaying)
+  @position = -beats_of_silence
 }
 
 fn enter(next: Phase) {
   @phase = next
   @grips = Set<Grip>()
-
-  // The last chord is left to ring.
-  if next != :over { Speaker.hush() }
 }
 
 // A press spends its wait at once, so that even a quick tap counts.
@@ -68,21 +83,28 @@ pub fn press(grip: Grip) {
 pub fn release(grip: Grip) { @grips.swap_remove(grip) }
 
 fn next_beat() {
-  @performance.advance(@is_holding)
-  if @performance.is_over() { enter(:over) } else { sound_beat() }
+  if @phase == :playing { @performance.advance(@is_holding) }
+
+  if @beat < @quarrel.bassoon.size {
+    sound_beat()
+  } else if @phase == :playing and @is_reconciled {
+    replay(beats_of_silence: 4.0)
+  } else {
+    enter(:over)
+  }
 }
 
 fn sound_beat() {
   late = (@position - F64(@beat)) * @beat_seconds
   if @heard is some(heard) {
     Speaker.play(heard, if heard.is_last { 2.0 * @beat_seconds } else { @beat_seconds }, late)
-  } else {
+  } else if @phase == :playing {
     Speaker.tick(late)
   }
 }
 
 task keep_time {
-  run while @phase == :playing
+  run while @is_sounding
 
   var last_frame = await Window.next_frame()
   loop {

@@ -46,3 +46,14 @@ pub Silence is Speaker {
   fn play(self, _sounding: Sounding, _seconds: F64, _late: F64) {}
   fn hush(self) {}
 }
+
+// Plays the first scene to its end, with a tap on each of these beats.
+pub fn play_through(taps: [Int]) -> BrowserTab {
+  tab = play_to(0)
+  for beat in 0..17 {
+    if taps.has(beat) { tab.press("space") }
+    wait(1s)
+  }
+
+  tab
+}

@@ -1,6 +1,6 @@
 import test_tabs { wait }
 import ./keys { note_name }
-import ./reading { Silence, play_to }
+import ./reading { Silence, play_through, play_to }
 import ./sounding { Tone }
 
 with test_tabs, Speaker = Silence {}
@@ -27,4 +27,11 @@ test "pausing stops the sound" {
   tab.press("escape")
   wait(5s)
   expect Speaker.hush.calls.size == hushes + 1 and played().size == 2
+}
+
+test "the reconciled duet plays back once by itself, with the player's own waits" {
+  _ = play_through([4, 10])
+  wait(30s)
+  duet = "E C D G F - G E C A G - A C D B C"
+  expect spell(played().filter_map(heard => heard.clarinet)) == "{duet} {duet}"
 }

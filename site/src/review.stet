@@ -1,0 +1,52 @@
+// How a performance went, and what to do next.
+import ./game
+import ./harmony { Verdict }
+import ./scoring { Outcome, outcome }
+
+pub view Review() {
+  live verdicts = game.performance.verdicts()
+  live ending = outcome(game.quarrel, @verdicts)
+
+  // No button takes the focus here, or a late press of Space would skip the review.
+  <div
+    class="review"
+    role="group"
+    aria-labelledby="ending"
+    tabindex="-1"
+    autofocus
+    on.keydown.space={if event.target_is_self { event.prevent_default() }}
+  >
+    <h2 id="ending"><Stars count={@ending.stars}/><span>{@ending.title}</span></h2>
+    <p>"{tally(@verdicts)} {next_goal(@ending)}"</p>
+    <div class="choices">
+      <button class.primary={not game.is_reconciled} on.click={game.start()}>"Try again"</button>
+      if game.phase == :replaying {
+        <button on.click={game.pause()}>"Stop playback"</button>
+      } else {
+        <button on.click={game.replay()}>"Play it back"</button>
+      }
+    </div>
+  </div>
+}
+
+pub view Stars(count: Int) {
+  <span class="stars" role="img" aria-label="{count} of 3 stars">
+    for star in 0..3 { <span class.won={star < count}>"★"</span> }
+  </span>
+}
+
+fn tally(verdicts: [Verdict]) -> Text {
+  clashes = verdicts.count(verdict => verdict == :clash).with_noun("clash", "clashes")
+  sighs = verdicts.count(verdict => verdict == :sigh).with_noun("sigh", "sighs")
+  alone = verdicts.count(verdict => verdict == :alone)
+  if alone == 0 { return "{clashes} and {sighs}." }
+
+  "{clashes}, {sighs} and {alone.with_noun("beat", "beats")} alone."
+}
+
+table next_goal(ending: Outcome) -> Str {
+  :feud  => "Try waiting just before a clash."
+  :truce => "Peace takes every wait, and no clashes."
+  :peace => "Find more sighs for the third star."
+  :bliss => "Bravo!"
+}
