@@ -2,6 +2,7 @@ import ./controls { Controls }
 import ./game
 import ./score { Legend, Score }
 import ./speaker { Speaker, Synthesizer }
+import ./stage { Stage }
 
 with Speaker = Synthesizer {}
 
@@ -10,6 +11,7 @@ view Page() {
     <header>
       <h1>"Let Me Finish"</h1>
     </header>
+    <Stage/>
     <Score
       performance={game.performance}
       position={if game.is_rolling { game.position } else { none }}

@@ -4,7 +4,7 @@
   align-items: center;
   gap: 0.8rem 1rem;
   min-height: 8.2rem;
-  margin-top: 0.5rem;
+  margin-block: 0.5rem auto;
 }
 
 .middle { display: flex; align-items: center; justify-content: center; gap: 0.5rem; }
@@ -21,6 +21,7 @@
 .big {
   display: grid;
   place-content: center;
+  gap: 0;
   width: min(100%, 22rem);
   height: 5.2rem;
   border: 2.5px solid var(--ink);
@@ -43,7 +44,7 @@
 .idle { background: #dfe3e8; }
 
 @media (max-width: 820px) {
-  .desk { grid-template-columns: 1fr 1fr; margin-block: 0.8rem; }
+  .desk { grid-template-columns: 1fr 1fr; margin-top: 0.8rem; }
   .middle { grid-area: 1 / 1 / 2 / 3; }
   .tokens { max-width: 9rem; }
   .tokens svg { width: 1.6rem; }

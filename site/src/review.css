@@ -1,5 +1,5 @@
 .review { display: grid; justify-items: center; gap: 0.35rem; text-align: center; outline: none; animation: rise 0.4s ease-out; }
-h2 { display: flex; gap: 0.6rem; margin: 0; font-size: 1.6rem; font-style: italic; }
+h2 { display: flex; gap: 0.6rem; margin: 0; font: italic 700 1.6rem/1.2 var(--font-heading); }
 p { margin: 0; font-size: 0.92rem; color: var(--soft-ink); }
 .choices { display: flex; flex-wrap: wrap; justify-content: center; gap: 0.5rem; margin-top: 0.2rem; }
 

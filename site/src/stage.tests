@@ -1,0 +1,26 @@
+import test_tabs { css, wait }
+import ./reading { Silence, play_through, play_to, text_of }
+import ./speaker { Speaker }
+
+with test_tabs, Speaker = Silence {}
+
+test "they act out a wait, a sigh and a clash" {
+  tab = play_to(3)
+  tab.press("space")
+  wait(1s)
+  expect tab.name_of(css(".pair svg")) == "A calm bassoon and a patient clarinet"
+  wait(1s)
+  expect text_of(tab, ".speech span") == "Ahh. | Ahh."
+  wait(1s)
+  expect tab.name_of(css(".pair svg")) == "A calm bassoon and a calm clarinet"
+  wait(9s)
+  expect tab.name_of(css(".pair svg")) == "A cross bassoon and a cross clarinet"
+}
+
+test "the bassoon gets to finish its sentence when there's peace" {
+  expect text_of(play_through([3, 9]), ".left span") == "…because I was soaking it for you."
+}
+
+test "it doesn't when there's only a truce" {
+  expect text_of(play_through([3, 12]), ".left span") == "You never let me finish."
+}
