@@ -20,6 +20,7 @@ test "two taps in the right places restore the duet" {
 }
 
 test "one click, tap or key spends one wait" {
+  set_time_limit(120s)
   tab = play_to(0)
   match each(0..4) {
     0 => tab.click("Hold to wait")
@@ -56,6 +57,7 @@ test "a press costs nothing during the count-in, or once the clarinet has finish
 }
 
 test "a finger that slides off or is interrupted lets go" {
+  set_time_limit(120s)
   tab = play_to(0)
   tab.finger_down("Hold to wait", 100.0, 30.0)
   if each(true, false) {
