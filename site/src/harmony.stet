@@ -30,14 +30,21 @@ pub fn verdict_at(bassoon: [Pitch], clarinet: [Pitch], beat: Int) -> Verdict {
       and not agree(bassoon[beat], clarinet[beat])
       and agree(bassoon[beat + 1], clarinet[beat + 1])
       and (clarinet[beat] - clarinet[beat + 1] is 1 | 2
-        or bassoon[beat] - bassoon[beat + 1] is 1 | 2))
+        or (clarinet[beat] == clarinet[beat + 1] and bassoon[beat] - bassoon[beat + 1] is 1 | 2)))
 
   if beat >= clarinet.size { return :alone }
   if agree(bassoon[beat], clarinet[beat]) { return :harmony }
 
   next_low = bassoon.get(beat + 1) else return :clash
   next_high = clarinet.get(beat + 1) else return :clash
-  gives_way = is_step_down(clarinet[beat], next_high) or is_step_down(bassoon[beat], next_low)
+
+  // The bassoon's step only counts under a note that stays, since the ear follows the tune.
+  gives_way = if next_high == clarinet[beat] {
+    is_step_down(bassoon[beat], next_low)
+  } else {
+    is_step_down(clarinet[beat], next_high)
+  }
+
   if gives_way and agree(next_low, next_high) { :sigh } else { :clash }
 }
 
