@@ -1,5 +1,6 @@
 import ./controls { Controls }
 import ./game
+import ./program { NewTunes, Program, SceneTitle }
 import ./score { Legend, Score }
 import ./speaker { Speaker, Synthesizer }
 import ./stage { Stage }
@@ -9,7 +10,8 @@ with Speaker = Synthesizer {}
 view Page() {
   <main class="light" on.keydown={controls.key_down(event)} on.keyup={controls.key_up(event)}>
     <header>
-      <h1>"Let Me Finish"</h1>
+      <div><h1>"Let Me Finish"</h1><SceneTitle/></div>
+      <Program/>
     </header>
     <Stage/>
     <Score
@@ -18,5 +20,8 @@ view Page() {
     />
     <Legend/>
     <Controls/>
+    <footer>
+      <NewTunes/>
+    </footer>
   </main>
 }

@@ -1,8 +1,12 @@
 // The state of the game, and the moves that change it.
+import router
+import storage
 import ./composer { compose }
 import ./harmony { is_peaceful }
 import ./performance { Performance }
+import ./progress { Progress }
 import ./scenes { scenes }
+import ./scoring { outcome }
 import ./sounding { sounding_at }
 import ./speaker { Speaker }
 
@@ -21,9 +25,9 @@ const playback_haste = 44
 // A stutter that's longer than this slows the music, so that it doesn't cost the player a note.
 const longest_frame_ms = 120.0
 
-pub var scene_index = 0
+pub var scene_index = (number_in_address("scene") else 1).clamp(1, scenes.size) - 1
 pub live scene = scenes[@scene_index]
-pub var quarrel = compose(scenes[0].recipe, house_seed)
+pub var quarrel = compose(@scene.recipe, number_in_address("tunes") else house_seed)
 pub var performance = Performance(@quarrel)
 pub var phase = Phase.ready
 
@@ -32,6 +36,8 @@ pub var position = 0.0
 
 var grips = Set<Grip>()
 
+live saved = storage.slot("progress", Progress {})
+
 pub live is_holding = @grips.size > 0
 pub live is_rolling = @phase is :playing | :paused | :replaying
 pub live is_reconciled = @performance.is_over() and is_peaceful(@performance.verdicts())
@@ -39,6 +45,27 @@ live is_sounding = @phase is :playing | :replaying
 pub live beat = @position.floor().to_int() else panic("the playhead is finite")
 pub live heard = if @is_sounding { sounding_at(@performance, @beat) } else { none }
 live beat_seconds = 60.0 / F64(@scene.tempo + if @phase == :replaying { playback_haste } else { 0 })
+
+pub fn best_stars(index: Int) -> Int { @saved.value.stars(index) }
+
+fn number_in_address(name: Str) -> Int? { (try router.query(name)).to_int() }
+
+// The address names the quarrel, so that it outlasts a reload and can be sent to a friend.
+pub fn choose(index: Int, seed: Int = house_seed) {
+  Speaker.hush()
+  @scene_index = index
+  @quarrel = compose(@scene.recipe, seed)
+  @performance = Performance(@quarrel)
+  @position = 0.0
+  enter(:ready)
+  router.replace("?scene={index + 1}&tunes={seed}")
+}
+
+// Two seeds can give the same short tune.
+pub fn deal_new_tunes() {
+  before = @quarrel
+  while @quarrel == before { choose(@scene_index, seed: Random.below(1_000_000)) }
+}
 
 pub fn start() {
   Speaker.hush()
@@ -87,11 +114,18 @@ fn next_beat() {
 
   if @beat < @quarrel.bassoon.size {
     sound_beat()
-  } else if @phase == :playing and @is_reconciled {
-    replay(beats_of_silence: 4.0)
+  } else if @phase == :playing {
+    finish()
   } else {
     enter(:over)
   }
+}
+
+fn finish() {
+  index = @scene_index
+  stars = outcome(@quarrel, @performance.verdicts()).stars
+  @saved.change(it => it.record(index, stars))
+  if @is_reconciled { replay(beats_of_silence: 4.0) } else { enter(:over) }
 }
 
 fn sound_beat() {

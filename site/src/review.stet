@@ -1,6 +1,7 @@
 // How a performance went, and what to do next.
 import ./game
 import ./harmony { Verdict }
+import ./scenes { scenes }
 import ./scoring { Outcome, outcome }
 
 pub view Review() {
@@ -25,8 +26,17 @@ pub view Review() {
       } else {
         <button on.click={game.replay()}>"Play it back"</button>
       }
+      if game.is_reconciled { <Onward/> }
     </div>
   </div>
+}
+
+view Onward() {
+  if game.scene_index + 1 < scenes.size {
+    <button class="primary" on.click={game.choose(game.scene_index + 1)}>"Next quarrel"</button>
+  } else {
+    <button class="primary" on.click={game.deal_new_tunes()}>"Encore"</button>
+  }
 }
 
 pub view Stars(count: Int) {

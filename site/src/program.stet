@@ -1,0 +1,33 @@
+// The concert program, from which the player picks a quarrel.
+import icons { Icon }
+import ./game
+import ./review { Stars }
+import ./scenes { scenes }
+
+pub view Program() {
+  <nav aria-label="Quarrels">
+    for index, scene in scenes key index {
+      <button
+        class="plain scene"
+        title={scene.title}
+        aria-current={index == game.scene_index}
+        on.click={game.choose(index)}
+      >
+        <span>{index + 1}</span>
+        <Stars count={game.best_stars(index)}/>
+      </button>
+    }
+  </nav>
+}
+
+pub view SceneTitle() {
+  <p id="scene">
+    "No. {game.scene_index + 1}, " <b>{game.scene.title}</b> ", in {game.scene.recipe.key.title}"
+  </p>
+}
+
+pub view NewTunes() {
+  <button class="ghost small" on.click={game.deal_new_tunes()}>
+    <Icon name={icons.dices}/>"New tunes"
+  </button>
+}
