@@ -8,6 +8,8 @@ import ./stage { Stage }
 with Speaker = Synthesizer {}
 
 view Page() {
+  live cues: List<Int> = if game.shows_cues { game.quarrel.original.waits_by_note() } else { [] }
+
   <main class="light" on.keydown={controls.key_down(event)} on.keyup={controls.key_up(event)}>
     <header>
       <div><h1>"Let Me Finish"</h1><SceneTitle/></div>
@@ -17,11 +19,21 @@ view Page() {
     <Score
       performance={game.performance}
       position={if game.is_rolling { game.position } else { none }}
+      cues={@cues}
     />
     <Legend/>
     <Controls/>
     <footer>
       <NewTunes/>
+      <label>
+        <input
+          type="checkbox"
+          role="switch"
+          checked={game.shows_cues}
+          on.change={game.toggle_cues()}
+        />
+        "Show cues"
+      </label>
     </footer>
   </main>
 }

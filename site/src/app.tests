@@ -17,3 +17,9 @@ test "the real synthesizer gets through ticks, clashes, a sigh and the bassoon a
   wait(15s)
   expect text_of(tab, "#points") != "0" and tab.is_visible("Try again")
 }
+
+test "reloading in the middle of a note starts afresh" {
+  tab = play_to(1)
+  tab.reload()
+  expect tab.is_visible("Start") and drawn_verdicts(tab) == rushed
+}

@@ -38,6 +38,8 @@ var grips = Set<Grip>()
 
 live saved = storage.slot("progress", Progress {})
 
+pub var shows_cues = is_learning()
+
 pub live is_holding = @grips.size > 0
 pub live is_rolling = @phase is :playing | :paused | :replaying
 pub live is_reconciled = @performance.is_over() and is_peaceful(@performance.verdicts())
@@ -48,6 +50,11 @@ live beat_seconds = 60.0 / F64(@scene.tempo + if @phase == :replaying { playback
 
 pub fn best_stars(index: Int) -> Int { @saved.value.stars(index) }
 
+// The first scene shows its cues until the player has won a star there.
+fn is_learning() -> Bool { @scene_index == 0 and best_stars(0) == 0 }
+
+pub fn toggle_cues() { @shows_cues = not @shows_cues }
+
 fn number_in_address(name: Str) -> Int? { (try router.query(name)).to_int() }
 
 // The address names the quarrel, so that it outlasts a reload and can be sent to a friend.
@@ -57,6 +64,7 @@ pub fn choose(index: Int, seed: Int = house_seed) {
   @quarrel = compose(@scene.recipe, seed)
   @performance = Performance(@quarrel)
   @position = 0.0
+  @shows_cues = is_learning()
   enter(:ready)
   router.replace("?scene={index + 1}&tunes={seed}")
 }

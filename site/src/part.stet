@@ -32,6 +32,10 @@ pub fn Part.is_wait(self, beat: Int) -> Bool {
   0 < beat < @order.size and @order[beat] == @order[beat - 1]
 }
 
+pub fn Part.waits_by_note(self) -> List<Int> {
+  List.filled_by(@notes.size, note => @order.count(sounding => sounding == note) - 1)
+}
+
 // Holds the note that's sounding at `beat` for one beat more.
 pub fn Part.linger(edit self, beat: Int) {
   require 0 <= beat < @order.size

@@ -50,6 +50,15 @@ pub fn Performance.wait(edit self) {
   if @can_wait() { @clarinet.linger(@beat) }
 }
 
+// How the beats would sound after one more wait, or none if the player can't wait now.
+pub fn Performance.verdicts_after_wait(self) -> List<Verdict>? {
+  if not @can_wait() { return none }
+
+  var trial = copy self
+  trial.wait()
+  trial.verdicts()
+}
+
 // Goes on to the next beat. While the button is held, a note that would end here lingers instead.
 pub fn Performance.advance(edit self, is_holding: Bool) {
   claim @bassoon == old @bassoon and @clarinet.notes == old @clarinet.notes

@@ -17,7 +17,6 @@
   margin-inline: auto;
 }
 
-.rolling .window { overflow: clip; }
 .rolling .window > svg { margin-inline: var(--playhead) 0; will-change: translate; }
 
 /* This also shades what has been played. */
@@ -29,6 +28,17 @@
   background: linear-gradient(to right, #1d1730e6, #1d173000);
 }
 
+.playhead span {
+  position: absolute;
+  inset: 87.5% 0.5rem 0 0;
+  display: grid;
+  place-content: center end;
+  font-size: clamp(0.68rem, 1.5vw, 0.85rem);
+  color: #d8d0ee;
+}
+
+.rolling .window { overflow: clip; background: linear-gradient(transparent 87.5%, #ffffff12 0); }
+
 text { font-size: 14px; font-weight: 700; text-anchor: middle; dominant-baseline: central; }
 
 .clarinet { color: var(--clarinet); }
@@ -38,7 +48,10 @@ text { font-size: 14px; font-weight: 700; text-anchor: middle; dominant-baseline
 .clash { color: var(--clash); }
 .alone { color: #a79cc4; }
 
-.note { transition: translate 0.16s ease-out; }
+.cue { fill: var(--paper); }
+.cue text { font: italic 700 17px var(--font-heading); }
+
+.note, .cue { transition: translate 0.16s ease-out; }
 .note rect { fill: currentColor; transition: width 0.16s ease-out; }
 .note path { fill: none; stroke: currentColor; stroke-width: 2.5; opacity: 0.6; }
 .note text, .note circle { fill: var(--night); }

@@ -9,14 +9,17 @@ import ./scoring { sigh_bonus, sour_beats }
 
 // With a `position`, in beats, the score rolls past a playhead. Without one it lies still, to be
 // read.
-pub view Score(performance: Performance, position: F64?) {
+// `cues` says how many waits to suggest for each of the clarinet's notes.
+pub view Score(performance: Performance, position: F64?, cues: [Int]) {
   live beats = performance.bassoon.size
   live sounding = position.map(at => at.floor().to_int_clamped(-1, @beats)) else -1
+  live is_rolling = position is not none
+  live outlook = if @is_rolling { performance.verdicts_after_wait() } else { none }
   live sour = sour_beats(performance.verdicts())
 
-  <div class="score" class.rolling={position is not none}>
-    // The key puts the scroll bar back at the start when the score begins to roll.
-    <div class="window" key={position is none}>
+  <div class="score" class.rolling={@is_rolling}>
+    // The key puts the scroll bar back at the start when the score begins to roll, or is another.
+    <div class="window" key={(@is_rolling, @beats)}>
       <svg
         viewBox="0 0 {@beats * beat_width} {height}"
         role="img"
@@ -25,9 +28,17 @@ pub view Score(performance: Performance, position: F64?) {
         style.translate="{-100.0 * (position else 0.0) / F64(@beats)}%"
       >
         <Lines performance={performance} sounding={@sounding}/>
+        <Cues spans={clarinet_spans(performance.clarinet)} cues={cues}/>
+        if @outlook is some(verdicts) {
+          <Outlook verdicts={verdicts} from={performance.beat + 1}/>
+        }
       </svg>
     </div>
-    if position is not none { <div class="playhead"></div> }
+    if @is_rolling {
+      <div class="playhead">
+        if @outlook is not none { <span>"If you wait now"</span> }
+      </div>
+    }
   </div>
 }
 
@@ -50,6 +61,34 @@ view Lines(performance: Performance, sounding: Int) {
   }
   <Melody voice={:bassoon} spans={bassoon_spans(performance.bassoon)} sounding={sounding}/>
   <Melody voice={:clarinet} spans={clarinet_spans(performance.clarinet)} sounding={sounding}/>
+}
+
+view Cues(spans: [Span], cues: [Int]) {
+  for index, span in spans key index {
+    waits = cues.get(index) else continue
+    if waits == 0 { continue }
+    <g
+      class="cue"
+      data-beat={span.start}
+      style.translate="{middle_of(span.start)}px {Voice.clarinet.y(span.pitch) - 17}px"
+    >
+      <path d="M -5 -7 H 5 L 0 0 Z"/>
+      <text y="-17">
+        if waits == 1 { "wait" } else { "wait ×{waits}" }
+      </text>
+    </g>
+  }
+}
+
+// A row along the bottom, which shows what a wait would do to the beats ahead.
+view Outlook(verdicts: [Verdict], from: Int) {
+  <g class="outlook">
+    for beat in from..verdicts.size {
+      <g data-beat={beat} transform="translate({middle_of(beat)} {height - 24})">
+        <Mark verdict={verdicts[beat]}/>
+      </g>
+    }
+  </g>
 }
 
 // What passes between the two notes of a beat.

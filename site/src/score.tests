@@ -1,0 +1,42 @@
+import test_tabs { css, open_tab }
+import ./reading { Silence, play_through, play_to, text_of }
+import ./speaker { Speaker }
+
+with test_tabs, Speaker = Silence {}
+
+test "the cues point at the duet's waits, and move along with their notes" {
+  tab = play_to(3)
+  expect tab.count(css(".cue")) == 2
+  expect text_of(tab, ".cue[data-beat='3'], .cue[data-beat='8']") == "wait | wait"
+  tab.press("space")
+  expect text_of(tab, ".cue[data-beat='3'], .cue[data-beat='9']") == "wait | wait"
+}
+
+test "the first scene stops showing its cues once it's won" {
+  tab = play_through([3, 9])
+
+  // A page can't reach the fake speaker while it unloads. app.tests reloads with the real one.
+  tab.click("Stop playback")
+  tab.reload()
+  expect tab.count(css(".cue")) == 0
+}
+
+test "a later scene shows its cues when asked" {
+  tab = open_tab("/?scene=3")
+  expect tab.count(css(".cue")) == 0
+  tab.click("Show cues")
+  expect tab.texts(css(".cue")).sorted() == ["wait", "wait", "wait ×2"]
+}
+
+test "the bottom row shows what a wait would do, while there's one to spend" {
+  tab = play_to(3)
+  expect tab.is_visible("If you wait now") and tab.count(css(".outlook .mark")) == 13
+  expect tab.count(css(".outlook .harmony")) == 8
+  for (beat, name) in [(4, "sigh"), (11, "clash"), (13, "clash"), (15, "clash"), (16, "alone")] {
+    expect tab.count(css(".outlook [data-beat='{beat}'] .{name}")) == 1
+  }
+
+  tab.press("space")
+  tab.press("space")
+  expect not tab.is_visible("If you wait now") and tab.count(css(".outlook")) == 0
+}
