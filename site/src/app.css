@@ -10,4 +10,3 @@ main {
 
 header { display: flex; flex-wrap: wrap; align-items: center; justify-content: space-between; gap: 0.5rem 1rem; }
 h1 { margin: 0; font-size: clamp(1.6rem, 4vw, 2.3rem); font-style: italic; letter-spacing: -0.02em; }
-footer { display: flex; flex-wrap: wrap; align-items: center; justify-content: center; gap: 0.3rem 0.6rem; }

@@ -1,6 +1,7 @@
 import ./controls { Controls }
 import ./game
-import ./program { NewTunes, Program, SceneTitle }
+import ./options { Options }
+import ./program { Program, SceneTitle }
 import ./score { Legend, Score }
 import ./speaker { Speaker, Synthesizer }
 import ./stage { Stage }
@@ -23,17 +24,6 @@ view Page() {
     />
     <Legend/>
     <Controls/>
-    <footer>
-      <NewTunes/>
-      <label>
-        <input
-          type="checkbox"
-          role="switch"
-          checked={game.shows_cues}
-          on.change={game.toggle_cues()}
-        />
-        "Show cues"
-      </label>
-    </footer>
+    <Options/>
   </main>
 }

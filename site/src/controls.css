@@ -41,6 +41,7 @@
 .big:focus-visible { outline: 2px dotted var(--ink); outline-offset: -9px; }
 .big:active, .held { translate: 0 5px; box-shadow: 0 1px 0 var(--ink); }
 .wait { background: var(--clarinet); touch-action: none; }
+.next { flex: none; width: 3.4rem; height: 3.4rem; border-radius: 50%; touch-action: manipulation; }
 .idle { background: #dfe3e8; }
 
 @media (max-width: 820px) {

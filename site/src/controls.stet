@@ -8,6 +8,7 @@ import ./scoring { points, settled }
 pub fn key_down(event: KeyEvent) {
   match event.key {
     " " if game.phase == :playing => grip_key(event)
+    "ArrowRight" if not event.in_text_field => game.step()
     "Escape" => game.pause()
     else => {}
   }
@@ -92,9 +93,29 @@ view WaitButton() {
     "Hold to wait"
     <small>{advice()}</small>
   </button>
-  <button class="ghost icon" aria-label="Pause" title="Pause" on.click={game.pause()}>
-    <Icon name={icons.pause}/>
-  </button>
+  if game.is_stepping {
+    <button
+      class="primary next"
+      aria-label="Next beat"
+      title="Next beat (→)"
+      on.click={game.step()}
+    >
+      <Icon name={icons.arrow_right}/>
+    </button>
+    <p class="sr-only" id="forecast" role="status">{forecast()}</p>
+  } else {
+    <button class="ghost icon" aria-label="Pause" title="Pause" on.click={game.pause()}>
+      <Icon name={icons.pause}/>
+    </button>
+  }
+}
+
+// What the score shows of the next beat, for someone who can't see it.
+fn forecast() -> Text {
+  next = game.performance.beat + 1
+  coming = game.performance.verdicts().get(next) else return ""
+  waited = game.performance.verdicts_after_wait() else return "Beat {next + 1}: {coming.name}."
+  "Beat {next + 1}: {coming.name}, or {waited[next].name} if you wait."
 }
 
 fn advice() -> Text {
@@ -102,5 +123,7 @@ fn advice() -> Text {
   if performance.beat < 0 { return "Starting in {-performance.beat}" }
   if performance.waits_left() == 0 { return "No waits left" }
 
-  if performance.can_wait() { "This button, or Space" } else { "The clarinet has finished" }
+  if not performance.can_wait() { return "The clarinet has finished" }
+
+  if game.is_stepping { "Space waits, and → goes on" } else { "This button, or Space" }
 }

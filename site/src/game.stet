@@ -7,6 +7,7 @@ import ./performance { Performance }
 import ./progress { Progress }
 import ./scenes { scenes }
 import ./scoring { outcome }
+import ./settings
 import ./sounding { sounding_at }
 import ./speaker { Speaker }
 
@@ -43,10 +44,18 @@ pub var shows_cues = is_learning()
 pub live is_holding = @grips.size > 0
 pub live is_rolling = @phase is :playing | :paused | :replaying
 pub live is_reconciled = @performance.is_over() and is_peaceful(@performance.verdicts())
+pub live is_stepping = @phase == :playing and settings.pace == :stepwise
 live is_sounding = @phase is :playing | :replaying
 pub live beat = @position.floor().to_int() else panic("the playhead is finite")
 pub live heard = if @is_sounding { sounding_at(@performance, @beat) } else { none }
-live beat_seconds = 60.0 / F64(@scene.tempo + if @phase == :replaying { playback_haste } else { 0 })
+
+live tempo = if @phase == :replaying {
+  F64(@scene.tempo + playback_haste)
+} else {
+  F64(@scene.tempo) * settings.pace.speed
+}
+
+live beat_seconds = 60.0 / @tempo
 
 pub fn best_stars(index: Int) -> Int { @saved.value.stars(index) }
 
@@ -77,7 +86,8 @@ pub fn deal_new_tunes() {
 
 pub fn start() {
   Speaker.hush()
-  @performance = Performance(@quarrel, count_in: count_in)
+  @performance =
+    Performance(@quarrel, count_in: if settings.pace == :stepwise { 0 } else { count_in })
   resume()
 }
 
@@ -117,6 +127,12 @@ pub fn press(grip: Grip) {
 
 pub fn release(grip: Grip) { @grips.swap_remove(grip) }
 
+pub fn step() {
+  if not @is_stepping { return }
+  @position = F64(@beat + 1)
+  next_beat()
+}
+
 fn next_beat() {
   if @phase == :playing { @performance.advance(@is_holding) }
 
@@ -137,6 +153,7 @@ fn finish() {
 }
 
 fn sound_beat() {
+  if settings.is_muted { return }
   late = (@position - F64(@beat)) * @beat_seconds
   if @heard is some(heard) {
     Speaker.play(heard, if heard.is_last { 2.0 * @beat_seconds } else { @beat_seconds }, late)
@@ -146,7 +163,7 @@ fn sound_beat() {
 }
 
 task keep_time {
-  run while @is_sounding
+  run while @is_sounding and not @is_stepping
 
   var last_frame = await Window.next_frame()
   loop {

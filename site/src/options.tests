@@ -1,0 +1,38 @@
+import test_tabs { open_tab, wait }
+import ./reading { Silence, play_to, text_of }
+import ./speaker { Speaker }
+
+with test_tabs, Speaker = Silence {}
+
+test "beat by beat, the music waits for the player, and the duet still plays back" {
+  tab = open_tab("/")
+  tab.type("Pace", "Beat by beat")
+  tab.reload()
+  tab.click("Start")
+  wait(1m)
+  for _ in 0..3 { tab.press("right") }
+  expect text_of(tab, "#forecast") == "Beat 5: harmony, or sigh if you wait."
+  tab.press("space")
+  for _ in 0..6 { tab.click("Next beat") }
+  tab.press("space")
+  for _ in 0..8 { tab.press("right") }
+  expect tab.is_visible("Perfect harmony")
+  wait(15s)
+  expect Speaker.play.calls.size == 2 * 17
+}
+
+test "a slow pace fits seven beats into ten seconds" {
+  tab = play_to(0)
+  tab.type("Pace", "Slow")
+  wait(10s)
+  expect Speaker.play.calls.size == 1 + 7
+}
+
+test "with the sound off, the game goes on in silence, and Space doesn't turn it back on" {
+  tab = play_to(0)
+  tab.click("Sound")
+  wait(3s)
+  tab.press("space")
+  expect Speaker.play.calls.size == 1 and not tab.is_checked("Sound")
+  expect text_of(tab, "#waits, #points") == "1 wait left | 30"
+}
