@@ -21,7 +21,13 @@ view Page() {
       performance={game.performance}
       position={if game.is_rolling { game.position } else { none }}
       cues={@cues}
-    />
+    >
+      if game.phase == :ready {
+        <p class="premise">
+          "The clarinet is rushing. Hold it back at the right moments, and the clashes turn into harmony."
+        </p>
+      }
+    </Score>
     <Legend/>
     <Controls/>
     <Options/>

@@ -1,10 +1,12 @@
 // The row of options at the foot of the page.
 import ./game
+import ./help { Help }
 import ./program { NewTunes }
 import ./settings { Pace }
 
 pub view Options() {
   <footer>
+    <Help/>
     <NewTunes/>
     <label>
       "Pace"

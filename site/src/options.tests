@@ -36,3 +36,12 @@ test "with the sound off, the game goes on in silence, and Space doesn't turn it
   expect Speaker.play.calls.size == 1 and not tab.is_checked("Sound")
   expect text_of(tab, "#waits, #points") == "1 wait left | 30"
 }
+
+test "reading the rules pauses the music" {
+  tab = play_to(1)
+  tab.click("How to play")
+  wait(30s)
+  expect tab.is_visible("How to make peace")
+  tab.click("Got it")
+  expect tab.is_visible("Resume") and text_of(tab, "#points") == "10"
+}

@@ -10,7 +10,7 @@ import ./scoring { sigh_bonus, sour_beats }
 // With a `position`, in beats, the score rolls past a playhead. Without one it lies still, to be
 // read.
 // `cues` says how many waits to suggest for each of the clarinet's notes.
-pub view Score(performance: Performance, position: F64?, cues: [Int]) {
+pub view Score(performance: Performance, position: F64?, cues: [Int], children: view()) {
   live beats = performance.bassoon.size
   live sounding = position.map(at => at.floor().to_int_clamped(-1, @beats)) else -1
   live is_rolling = position is not none
@@ -39,6 +39,7 @@ pub view Score(performance: Performance, position: F64?, cues: [Int]) {
         if @outlook is not none { <span>"If you wait now"</span> }
       </div>
     }
+    children()
   </div>
 }
 

@@ -1,0 +1,42 @@
+import icons { Icon }
+import widgets/dialog
+import ./game
+import ./scoring { harmony_points, sigh_bonus }
+
+pub view Help() {
+  var is_open = false
+
+  fn open() {
+    game.pause()
+    @is_open = true
+  }
+
+  <button class="ghost small" on.click={open()}><Icon name={icons.book_open}/>"How to play"</button>
+  if @is_open {
+    <dialog.Dialog aria-label="The rules" on.close={@is_open = false}>
+      <div class="stack">
+        <h2>"How to make peace"</h2>
+        <p>
+          "Each quarrel was a pleasant duet, until the clarinet stopped waiting its turn. You have just enough waits to put it back."
+        </p>
+        <p>
+          <b>"Hold Space, or the big button,"</b>
+          " and the clarinet lingers on its note while the bassoon carries on. A tap is one beat. All of its later notes shift, and the row along the bottom of the score shows how they’d fit."
+        </p>
+        <p>
+          <b>"Harmony"</b>
+          " is a third, a fifth, a sixth or an octave between the two notes, and earns {harmony_points} points a beat. Anything else is a clash."
+        </p>
+        <p>
+          <b>"A sigh"</b>
+          " is a clash that melts into harmony on the next beat, because the clarinet steps down, or stays while the bassoon does. It counts as harmony, with a bonus of {sigh_bonus}."
+        </p>
+        <p>
+          <b>"Stars."</b>
+          " Halve the sour beats for one. Spend every wait and leave no clashes for two. Match the original duet’s points as well for three."
+        </p>
+        <button class="primary" on.click={@is_open = false}>"Got it"</button>
+      </div>
+    </dialog.Dialog>
+  }
+}
