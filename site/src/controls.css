@@ -22,7 +22,8 @@
   display: grid;
   place-content: center;
   gap: 0;
-  width: min(100%, 22rem);
+  flex: 0 1 22rem;
+  min-width: 0;
   height: 5.2rem;
   border: 2.5px solid var(--ink);
   border-radius: 3rem;
@@ -45,9 +46,10 @@
 .idle { background: #dfe3e8; }
 
 @media (max-width: 820px) {
-  .desk { grid-template-columns: 1fr 1fr; margin-top: 0.8rem; }
+  .desk { grid-template-columns: 1fr 1fr; margin-top: 0.8rem; padding-bottom: 0.8rem; }
   .middle { grid-area: 1 / 1 / 2 / 3; }
-  .tokens { max-width: 9rem; }
-  .tokens svg { width: 1.6rem; }
+  .big { height: 4.5rem; font-size: 1.5rem; }
+  .tokens { flex-wrap: nowrap; gap: 1px; max-width: 42vw; }
+  .tokens svg { width: 1.6rem; height: 1.6rem; min-width: 0; flex: 0 1 auto; }
   .figure strong { font-size: 1.6rem; }
 }

@@ -1,4 +1,4 @@
-svg { display: block; height: clamp(115px, 24dvh, 250px); aspect-ratio: 340 / 200; }
+svg { display: block; height: var(--puppet-height); aspect-ratio: 340 / 200; }
 svg * { stroke-linecap: round; stroke-linejoin: round; }
 
 .puppet, .spark, .heart { stroke: var(--ink); stroke-width: 2.5; }

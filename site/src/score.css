@@ -12,7 +12,7 @@
 
 .window > svg {
   display: block;
-  height: clamp(220px, 42dvh, 420px);
+  height: var(--score-height);
   max-width: none;
   margin-inline: auto;
 }
@@ -81,3 +81,8 @@ text { font-size: 14px; font-weight: 700; text-anchor: middle; dominant-baseline
 
 .legend li { display: flex; align-items: center; gap: 0.4rem; margin: 0; }
 .legend svg { width: 1.3rem; border-radius: 50%; background: var(--night); }
+
+/* On a small screen the legend goes last, to keep the button near the score. */
+@media (max-width: 600px), (max-height: 480px) {
+  .legend { order: 1; margin-top: 1.2rem; }
+}

@@ -43,6 +43,6 @@
 @keyframes speak { from { scale: 0.85; } }
 
 @media (max-width: 600px) {
-  .stage { grid-template: "left right" 6.4rem "pair pair" / 1fr 1fr; column-gap: 0.7rem; align-items: end; }
-  .pair :global(svg) { height: clamp(85px, 15dvh, 160px); }
+  .stage { grid-template: "left right" 5.2rem "pair pair" / 1fr 1fr; column-gap: 0.7rem; align-items: end; }
+  .speech { padding: 0.35em 0.6em 0.45em; font-size: min(0.92rem, 3.8vw); }
 }
