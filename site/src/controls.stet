@@ -8,6 +8,8 @@ import ./scoring { points, settled }
 pub fn key_down(event: KeyEvent) {
   match event.key {
     " " if game.phase == :playing => grip_key(event)
+    // A hold that outlasts the music mustn't press whichever button has the focus next.
+    " " if event.repeat => event.prevent_default()
     "ArrowRight" if not event.in_text_field => game.step()
     "Escape" => game.pause()
     else => {}

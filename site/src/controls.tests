@@ -103,3 +103,14 @@ test "starting over gives the waits back, and Space still waits afterward" {
   tab.press("space")
   expect text_of(tab, "#waits") == "1 wait left"
 }
+
+test "letting go of Space after a pause doesn't resume" {
+  tab = play_to(2)
+  tab.key_down("space")
+  tab.press("escape")
+  tab.key_repeat("space")
+  tab.key_up("space")
+  expect tab.is_visible("Resume")
+  tab.press("space")
+  expect tab.is_visible("Hold to wait") and text_of(tab, "#waits") == "1 wait left"
+}

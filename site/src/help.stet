@@ -33,7 +33,7 @@ pub view Help() {
         </p>
         <p>
           <b>"Stars."</b>
-          " Halve the sour beats for one. Spend every wait and leave no clashes for two. Match the original duet’s points as well for three."
+          " Clashes, and beats where the bassoon is left alone, are sour. Halve those for one star. Spend every wait and leave no clashes for two. Match the original duet’s points as well for three."
         </p>
         <button class="primary" on.click={@is_open = false}>"Got it"</button>
       </div>

@@ -25,5 +25,7 @@ pub fn set_pace(choice: Pace) { @saved.change(it => it.pace = choice) }
 
 pub fn set_muted(is_silent: Bool) {
   @saved.change(it => it.is_muted = is_silent)
-  Speaker.hush()
+
+  // Some browsers only let sound begin during a click, so this one ticks.
+  if is_silent { Speaker.hush() } else { Speaker.tick(0.0) }
 }
