@@ -59,4 +59,8 @@ pub fn judge(bassoon: [Pitch], clarinet: [Pitch]) -> List<Verdict> {
 pub fn Verdict.is_sour(self) -> Bool { self is :clash | :alone }
 
 // There's peace when every clash resolves and the two finish together.
-pub fn is_peaceful(verdicts: [Verdict]) -> Bool { not verdicts.any(verdict => verdict.is_sour()) }
+pub fn is_peaceful(verdicts: [Verdict]) -> Bool {
+  claim result == (every verdict in verdicts { verdict is :harmony | :sigh })
+
+  not verdicts.any(verdict => verdict.is_sour())
+}

@@ -41,3 +41,22 @@ test "choosing another quarrel stops the one that's playing" {
   wait(5s)
   expect Speaker.play.calls.size == 3 and text_of(tab, "#waits") == "10 waits left"
 }
+
+test "following the cues wins the last quarrel, which offers an encore" {
+  set_time_limit(120s)
+  tab = open_tab("/?scene=7")
+  tab.type("Pace", "Beat by beat")
+  tab.click("Show cues")
+  tab.click("Start")
+  for beat in 0..49 {
+    cue = text_of(tab, ".cue[data-beat='{beat}']")
+    waits = if cue == "wait" { 1 } else { cue.strip_prefix("wait ×")?.to_int() else 0 }
+    for _ in 0..waits { tab.press("space") }
+    tab.press("right")
+  }
+
+  expect tab.is_visible("Perfect harmony")
+  before = drawn_notes(tab, "clarinet")
+  tab.click("Encore")
+  expect text_of(tab, "#scene b") == "The Last Word" and drawn_notes(tab, "clarinet") != before
+}
