@@ -40,3 +40,16 @@ test "the bottom row shows what a wait would do, while there's one to spend" {
   tab.press("space")
   expect not tab.is_visible("If you wait now") and tab.count(css(".outlook")) == 0
 }
+
+test "the playhead crosses the notes that are sounding, and higher notes are drawn higher" {
+  set_time_limit(120s)
+  tab = play_to(7)
+  playhead = tab.bounding_box(css(".playhead"))
+  for box in tab.bounding_boxes(css(".note.now rect, .beat.now")) {
+    expect box.x - 10.0 < playhead.x + playhead.width < box.x + box.width + 10.0
+  }
+
+  // The tune begins E, C, D, G.
+  notes = tab.bounding_boxes(css(".clarinet .note rect"))
+  expect notes[3].y < notes[0].y < notes[2].y < notes[1].y
+}
