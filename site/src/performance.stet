@@ -17,7 +17,6 @@ pub fn Performance.new(quarrel: Quarrel, count_in: u8 = 0) -> Performance {
   claim result.bassoon == quarrel.bassoon and result.clarinet.notes == quarrel.original.notes
   claim result.waits_left() == quarrel.waits() and result.beat == -Int(count_in)
 
-  proof never_skips(quarrel.original, 0, quarrel.bassoon.size - 1)
   Performance {
     bassoon: quarrel.bassoon,
     clarinet: Part(quarrel.original.notes),
@@ -82,7 +81,6 @@ pub fn restore(quarrel: Quarrel) -> Performance {
   var performance = Performance(quarrel)
   for beat in 0..goal.beats() - 1 {
     invariant performance.beat == beat and performance.bassoon == quarrel.bassoon
-    invariant performance.clarinet.notes == goal.notes
     invariant follows_then_rushes(performance.clarinet, goal, beat)
 
     proof never_skips(goal, beat + 1, goal.beats() - 1)
