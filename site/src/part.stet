@@ -29,6 +29,8 @@ pub fn Part.line(self) -> List<Pitch> {
 
 // Whether this beat only carries on the note from the beat before.
 pub fn Part.is_wait(self, beat: Int) -> Bool {
+  claim result == (1 <= beat < @order.size and @order[beat] != @order[beat - 1] + 1)
+
   0 < beat < @order.size and @order[beat] == @order[beat - 1]
 }
 

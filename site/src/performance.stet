@@ -1,5 +1,5 @@
 // One go at a quarrel. Only two things can happen in it: a beat passes, or the player waits.
-import ./harmony { Pitch, Verdict, is_peaceful, judge }
+import ./harmony { Pitch, Verdict, is_peaceful, judge, verdict_at }
 import ./part { Part }
 import ./quarrel { Quarrel }
 
@@ -24,33 +24,67 @@ pub fn Performance.new(quarrel: Quarrel, count_in: u8 = 0) -> Performance {
   }
 }
 
-pub fn Performance.waits_left(self) -> Int { @bassoon.size - @clarinet.beats() }
+pub fn Performance.waits_left(self) -> Int {
+  claim result >= 0 and @clarinet.order.size + result == @bassoon.size
+
+  @bassoon.size - @clarinet.beats()
+}
 
 pub fn Performance.is_over(self) -> Bool { @beat == @bassoon.size }
 
 // For the beats to come, this is how they'll sound if the player waits no more.
-pub fn Performance.verdicts(self) -> List<Verdict> { judge(@bassoon, @clarinet.line()) }
+pub fn Performance.verdicts(self) -> List<Verdict> {
+  claim result.size == @bassoon.size
+  claim every beat, verdict in result { verdict == verdict_at(@bassoon, @clarinet.line(), beat) }
 
-pub fn Performance.can_wait(self) -> Bool { 0 <= @beat < @clarinet.beats() and @waits_left() > 0 }
+  judge(@bassoon, @clarinet.line())
+}
+
+pub fn Performance.can_wait(self) -> Bool {
+  // A wait is only refused if the clarinet is silent, or would then outlast the bassoon.
+  claim result == (@clarinet.order.get(@beat) is not none and @clarinet.order.size < @bassoon.size)
+
+  0 <= @beat < @clarinet.beats() and @waits_left() > 0
+}
+
+// The rule of a wait. The note at `beat` lasts one whole beat longer, what has been played stays as
+// it was, and the rest comes one beat later.
+spec fn has_waited_once(part: Part, was: Part, beat: Int) -> Bool {
+  0 <= beat < was.order.size
+    and part.notes == was.notes
+    and part.order.size == was.order.size + 1
+    and (every played in 0..=beat { part.order[played] == was.order[played] })
+    and (every later in beat + 1..part.order.size { part.order[later] == was.order[later - 1] })
+}
 
 // Spends a wait on the note that's sounding, if there's such a note and a wait to spend.
 pub fn Performance.wait(edit self) {
   claim @bassoon == old @bassoon and @beat == old @beat and @clarinet.notes == old @clarinet.notes
   claim if old @can_wait() {
-    @waits_left() == old @waits_left() - 1
-      and (every beat in 0..=@beat { @clarinet.order[beat] == (old @clarinet).order[beat] })
-      and (every beat in @beat + 1..@clarinet.beats() {
-        @clarinet.order[beat] == (old @clarinet).order[beat - 1]
-      })
+    @waits_left() == old @waits_left() - 1 and has_waited_once(@clarinet, old @clarinet, @beat)
   } else {
     identical(self, old self)
   }
+
+  // No wait changes the verdict on a beat that's over.
+  claim every beat in 0..@beat { @verdicts()[beat] == (old self).verdicts()[beat] }
 
   if @can_wait() { @clarinet.linger(@beat) }
 }
 
 // How the beats would sound after one more wait, or none if the player can't wait now.
 pub fn Performance.verdicts_after_wait(self) -> List<Verdict>? {
+  claim (result is not none) == @can_wait()
+
+  // It shows just what the player would get, whether from a tap or from a hold.
+  claim if result is some(shown) {
+    every waited: Performance {
+      if waited.bassoon == @bassoon and has_waited_once(waited.clarinet, @clarinet, @beat) {
+        shown == waited.verdicts()
+      }
+    }
+  }
+
   if not @can_wait() { return none }
 
   var trial = copy self
@@ -65,6 +99,15 @@ pub fn Performance.advance(edit self, is_holding: Bool) {
   claim if not is_holding { @clarinet == old @clarinet }
   claim if is_holding and old @can_wait() { @clarinet.is_wait(@beat) }
   claim old @waits_left() - @waits_left() is 0 | 1
+
+  // Holding is a wait like any other, unless a press has already paid for the next beat.
+  claim if is_holding and old @can_wait() and not old @clarinet.is_wait(@beat + 1) {
+    has_waited_once(@clarinet, old @clarinet, old @beat)
+  } else {
+    @clarinet == old @clarinet
+  }
+
+  claim every beat in 0..old @beat { @verdicts()[beat] == (old self).verdicts()[beat] }
 
   if @is_over() { return }
   if is_holding and not @clarinet.is_wait(@beat + 1) { @wait() }
