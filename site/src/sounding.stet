@@ -16,6 +16,29 @@ pub data Sounding {
 pub fn sounding_at(performance: Performance, beat: Int) -> Sounding? {
   claim (result is not none) == (0 <= beat < performance.bassoon.size)
 
+  // Each instrument plays its own part's note for this beat, until that part ends.
+  claim if result is some(heard) {
+    part = performance.clarinet
+    heard.bassoon.pitch == performance.bassoon[beat] and match heard.clarinet {
+      some(tone) => beat < part.order.size and tone.pitch == part.notes[part.order[beat]]
+      none => beat >= part.order.size
+    }
+  }
+
+  // A tie never swallows a new note. The clarinet only ties a wait, and strikes a repeated note
+  // again.
+  claim if result is some(heard) {
+    heard.bassoon.is_tied == (beat > 0 and performance.bassoon[beat - 1] == heard.bassoon.pitch)
+      and (if heard.clarinet is some(tone) { tone.is_tied == performance.clarinet.is_wait(beat) })
+  }
+
+  // The verdicts are the score's.
+  claim if result is some(heard) {
+    heard.verdict == performance.verdicts()[beat]
+      and heard.resolves_sigh == (beat > 0 and performance.verdicts()[beat - 1] == :sigh)
+      and heard.is_last == (beat + 1 == performance.bassoon.size)
+  }
+
   // The notes that are heard are the ones that are judged.
   claim if result is some(heard) {
     (heard.verdict == :harmony)
