@@ -9,7 +9,12 @@ pub type Verdict = harmony | sigh | clash | alone
 
 // Unisons, thirds, fifths and sixths agree, in any octave. A fourth doesn't, as is usual when there
 // are only two voices.
-pub fn agree(one: Pitch, other: Pitch) -> Bool { (one - other).abs() % 12 is 0 | 3 | 4 | 7 | 8 | 9 }
+pub fn agree(one: Pitch, other: Pitch) -> Bool {
+  // Only the seconds, the fourth, the tritone and the sevenths clash.
+  claim result == ((one - other).abs() % 12 is not 1 | 2 | 5 | 6 | 10 | 11)
+
+  (one - other).abs() % 12 is 0 | 3 | 4 | 7 | 8 | 9
+}
 
 pub fn is_step_down(from: Pitch, to: Pitch) -> Bool { 1 <= from - to <= 2 }
 

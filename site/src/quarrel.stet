@@ -14,6 +14,11 @@ pub type Quarrel { pub readonly bassoon: List<Pitch>, pub readonly original: Par
 pub fn Quarrel.from_duet(bassoon: [Pitch], clarinet: Part) -> Quarrel? {
   claim if result is some(quarrel) { quarrel.bassoon == bassoon and quarrel.original == clarinet }
 
+  // It refuses nothing that could be a Quarrel.
+  claim if result is none {
+    every quarrel: Quarrel { quarrel.bassoon != bassoon or quarrel.original != clarinet }
+  }
+
   if clarinet.beats() != bassoon.size { return none }
   if not is_peaceful(judge(bassoon, clarinet.line())) { return none }
   if not judge(bassoon, clarinet.notes).has(:clash) { return none }

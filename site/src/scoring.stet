@@ -1,6 +1,6 @@
 // Points and stars.
-import ./harmony { Verdict, is_peaceful }
-import ./performance { Performance }
+import ./harmony { Verdict, is_peaceful, judge }
+import ./performance { Performance, restore }
 import ./quarrel { Quarrel }
 
 pub const harmony_points = 10
@@ -14,14 +14,29 @@ pub table points_for(verdict: Verdict) -> Int {
 
 claim points_for(:sigh) > points_for(:harmony) > points_for(:clash)
 
-pub fn points(verdicts: [Verdict]) -> Int { verdicts.sum(points_for) }
+pub fn points(verdicts: [Verdict]) -> Int {
+  claim result == 10 * times(verdicts, :harmony) + 25 * times(verdicts, :sigh)
+
+  verdicts.sum(points_for)
+}
+
+spec fn times(verdicts: [Verdict], kind: Verdict) -> Int {
+  verdicts.count(verdict => verdict == kind)
+}
 
 // A beat counts once it's over, since until then a wait could still decide whether it resolves.
 pub fn settled(performance: Performance) -> List<Verdict> {
+  claim result.size == max(performance.beat, 0)
+  claim every beat, verdict in result { verdict == performance.verdicts()[beat] }
+
   performance.verdicts()[..max(performance.beat, 0)]
 }
 
-pub fn sour_beats(verdicts: [Verdict]) -> Int { verdicts.count(verdict => verdict.is_sour()) }
+pub fn sour_beats(verdicts: [Verdict]) -> Int {
+  claim result == times(verdicts, :clash) + times(verdicts, :alone)
+
+  verdicts.count(verdict => verdict.is_sour())
+}
 
 pub table Outcome | stars: Int | title: Str {
   feud            | 0          | "Still quarreling"
@@ -37,9 +52,21 @@ pub fn outcome(quarrel: Quarrel, verdicts: [Verdict]) -> Outcome {
   // Nobody gets a star for just listening.
   claim if verdicts == quarrel.rushed_verdicts() { result == :feud }
 
+  // The stars, as the help states them.
+  spec duet = judge(quarrel.bassoon, quarrel.original.line())
+  spec rushed = judge(quarrel.bassoon, quarrel.original.notes)
+  claim (result.stars >= 1) == (sour_beats(verdicts) <= sour_beats(rushed) / 2)
+  claim (result.stars >= 2) == (sour_beats(verdicts) == 0)
+  claim (result.stars == 3) == (sour_beats(verdicts) == 0 and points(verdicts) >= points(duet))
+
   if is_peaceful(verdicts) {
     return if points(verdicts) >= points(quarrel.original_verdicts()) { :bliss } else { :peace }
   }
 
   if sour_beats(verdicts) * 2 <= sour_beats(quarrel.rushed_verdicts()) { :truce } else { :feud }
+}
+
+pub proof fn restoring_wins_and_listening_loses(quarrel: Quarrel, count_in: u8) {
+  claim outcome(quarrel, restore(quarrel).verdicts()).stars == 3
+  claim outcome(quarrel, Performance(quarrel, count_in: count_in).verdicts()).stars == 0
 }
