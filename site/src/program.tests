@@ -1,5 +1,7 @@
 import test_tabs { css, open_tab, wait }
-import ./reading { Silence, drawn_notes, drawn_verdicts, play_through, play_to, rushed, text_of }
+import ./reading {
+  Silence, drawn_notes, drawn_verdicts, follow_cues, play_through, play_to, rushed, text_of,
+}
 import ./speaker { Speaker }
 
 with test_tabs, Speaker = Silence {}
@@ -45,17 +47,8 @@ test "choosing another quarrel stops the one that's playing" {
 test "following the cues wins the last quarrel, which offers an encore" {
   set_time_limit(120s)
   tab = open_tab("/?scene=7")
-  tab.type("Pace", "Beat by beat")
-  tab.click("Show cues")
-  tab.click("Start")
-  for beat in 0..49 {
-    cue = text_of(tab, ".cue[data-beat='{beat}']")
-    waits = if cue == "wait" { 1 } else { cue.strip_prefix("wait ×")?.to_int() else 0 }
-    for _ in 0..waits { tab.press("space") }
-    tab.press("right")
-  }
-
-  expect tab.is_visible("Perfect harmony")
+  follow_cues(tab)
+  expect tab.is_visible("Perfect harmony") and tab.count(css(".beat")) == 49
   before = drawn_notes(tab, "clarinet")
   tab.click("Encore")
   expect text_of(tab, "#scene b") == "The Last Word" and drawn_notes(tab, "clarinet") != before

@@ -57,3 +57,16 @@ pub fn play_through(taps: [Int]) -> BrowserTab {
 
   tab
 }
+
+// Plays the quarrel that's showing to its end, beat by beat, and waits wherever a cue says to.
+pub fn follow_cues(tab: BrowserTab) {
+  tab.type("Pace", "Beat by beat")
+  if not tab.is_checked("Show cues") { tab.click("Show cues") }
+  tab.click("Start")
+  for beat in 0..tab.count(css(".beat")) {
+    cue = text_of(tab, ".cue[data-beat='{beat}']")
+    waits = if cue == "wait" { 1 } else { cue.strip_prefix("wait ×")?.to_int() else 0 }
+    for _ in 0..waits { tab.press("space") }
+    tab.press("right")
+  }
+}

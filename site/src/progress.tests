@@ -1,0 +1,64 @@
+import test_tabs { BrowserTab, css, open_blank_tab, open_tab, wait }
+import ./reading { Silence, drawn_verdicts, follow_cues, play_to, restored }
+import ./scenes { scenes }
+import ./speaker { Speaker }
+
+with test_tabs, Speaker = Silence {}
+
+fn drawn_stars(tab: BrowserTab) -> List<Int> {
+  List.filled_by(7, index => tab.count(css(".scene:nth-child({index + 1}) .won")))
+}
+
+fn win(tab: BrowserTab) {
+  follow_cues(tab)
+  tab.click("Stop playback")
+}
+
+test "stars go to the quarrel where they were won, and to no other" {
+  set_time_limit(120s)
+  won = each(0..7)
+  tab = open_tab("/")
+  tab.click(css(".scene:nth-child({won + 1})"))
+  win(tab)
+  expected = List.filled_by(7, index => if index == won { 3 } else { 0 })
+  expect drawn_stars(tab) == expected
+  expect drawn_stars(open_tab("/")) == expected
+}
+
+test "two tabs that play at once keep each other's stars" {
+  first = open_tab("/")
+  second = open_tab("/?scene=2&tunes=5")
+  first.type("Pace", "Beat by beat")
+  first.click("Start")
+  for beat in 0..17 {
+    if beat is 4 | 10 { first.press("space") }
+    if beat == 16 { win(second) }
+    first.press("right")
+  }
+
+  expect drawn_stars(first) == [2, 3, 0, 0, 0, 0, 0]
+  expect drawn_stars(second) == [2, 3, 0, 0, 0, 0, 0]
+}
+
+test "leaving a quarrel before its end earns no star, there or in the next" {
+  tab = play_to(3)
+  tab.press("space")
+  wait(6s)
+  tab.press("space")
+  wait(7s)
+  expect drawn_verdicts(tab) == restored
+  tab.click(css(".scene:nth-child(2)"))
+  wait(5s)
+  expect drawn_stars(tab) == [0, 0, 0, 0, 0, 0, 0]
+}
+
+test "stars that were saved earlier stay with their quarrels" {
+  tab = open_blank_tab()
+  tab.store(:local, "progress", `{"best":[[6,1],[2,3]]}`)
+  tab.visit("/")
+  expect drawn_stars(tab) == [0, 0, 3, 0, 0, 0, 1]
+
+  // They're saved by position, so moving a quarrel in the program would give it another's stars.
+  expect scenes.map(scene => scene.title).join(", ")
+    == "The Last Reed, Who Leads, That Oboe, The Shortcut, Your Mother, The Solo, The Last Word"
+}
