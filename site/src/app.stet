@@ -19,7 +19,8 @@ view Page() {
     <Stage/>
     <Score
       performance={game.performance}
-      position={if game.is_rolling { game.position } else { none }}
+      beat={if game.is_rolling { game.beat } else { none }}
+      pulse={game.pulse}
       cues={@cues}
     >
       if game.phase == :ready {

@@ -5,9 +5,10 @@ import ./composer { compose }
 import ./harmony { is_peaceful }
 import ./performance { Performance }
 import ./progress { Progress }
-import ./scenes { scenes }
+import ./pulse { Pulse, Tempo }
+import ./scenes { Scene, scenes }
 import ./scoring { outcome }
-import ./settings
+import ./settings { Pace }
 import ./sounding { sounding_at }
 import ./speaker { Speaker }
 
@@ -23,8 +24,11 @@ const count_in: u8 = 3
 // With nothing to react to, a playback can go this many beats a minute faster.
 const playback_haste = 44
 
-// A stutter that's longer than this slows the music, so that it doesn't cost the player a note.
-const longest_frame_ms = 120.0
+// The pulse's claims hold for each scene, at any pace and in its playback.
+claim every scene in scenes {
+  Tempo.of(playback_tempo(scene)) is not none
+    and (every pace: Pace { Tempo.of(playing_tempo(scene, pace)) is not none })
+}
 
 pub var scene_index = (number_in_address("scene") else 1).clamp(1, scenes.size) - 1
 pub live scene = scenes[@scene_index]
@@ -32,8 +36,11 @@ pub var quarrel = compose(@scene.recipe, number_in_address("tunes") else house_s
 pub var performance = Performance(@quarrel)
 pub var phase = Phase.ready
 
-// Where the playhead is, in beats.
-pub var position = 0.0
+// The playhead is on `beat`, and the pulse says how far through it. It only has a beat of its own
+// in a playback, so the note that's seen and heard is always the one that a wait would hold.
+pub live beat = if @phase == :replaying { @playback_beat } else { @performance.beat }
+pub var pulse = Pulse()
+var playback_beat = 0
 
 var grips = Set<Grip>()
 
@@ -46,16 +53,19 @@ pub live is_rolling = @phase is :playing | :paused | :replaying
 pub live is_reconciled = @performance.is_over() and is_peaceful(@performance.verdicts())
 pub live is_stepping = @phase == :playing and settings.pace == :stepwise
 live is_sounding = @phase is :playing | :replaying
-pub live beat = @position.floor().to_int() else panic("the playhead is finite")
 pub live heard = if @is_sounding { sounding_at(@performance, @beat) } else { none }
 
 live tempo = if @phase == :replaying {
-  F64(@scene.tempo + playback_haste)
+  playback_tempo(@scene)
 } else {
-  F64(@scene.tempo) * settings.pace.speed
+  playing_tempo(@scene, settings.pace)
 }
 
 live beat_seconds = 60.0 / @tempo
+
+fn playing_tempo(of: Scene, pace: Pace) -> F64 { F64(of.tempo) * pace.speed }
+
+fn playback_tempo(of: Scene) -> F64 { F64(of.tempo + playback_haste) }
 
 pub fn best_stars(index: Int) -> Int { @saved.value.stars(index) }
 
@@ -72,7 +82,6 @@ pub fn choose(index: Int, seed: Int = house_seed) {
   @scene_index = index
   @quarrel = compose(@scene.recipe, seed)
   @performance = Performance(@quarrel)
-  @position = 0.0
   @shows_cues = is_learning()
   enter(:ready)
   router.replace("?scene={index + 1}&tunes={seed}")
@@ -94,7 +103,7 @@ pub fn start() {
 // This takes the current beat from its beginning, to give the player time to react.
 pub fn resume() {
   enter(:playing)
-  @position = F64(@performance.beat)
+  @pulse = Pulse()
   sound_beat()
 }
 
@@ -108,9 +117,10 @@ pub fn pause() {
   Speaker.hush()
 }
 
-pub fn replay(beats_of_silence: F64 = 1.0) {
+pub fn replay(beats_of_silence: Int = 1) {
   enter(:replaying)
-  @position = -beats_of_silence
+  @playback_beat = -beats_of_silence
+  @pulse = Pulse()
 }
 
 fn enter(next: Phase) {
@@ -129,12 +139,12 @@ pub fn release(grip: Grip) { @grips.swap_remove(grip) }
 
 pub fn step() {
   if not @is_stepping { return }
-  @position = F64(@beat + 1)
+  @pulse = Pulse()
   next_beat()
 }
 
 fn next_beat() {
-  if @phase == :playing { @performance.advance(@is_holding) }
+  if @phase == :playing { @performance.advance(@is_holding) } else { @playback_beat += 1 }
 
   if @beat < @quarrel.bassoon.size {
     sound_beat()
@@ -149,12 +159,12 @@ fn finish() {
   index = @scene_index
   stars = outcome(@quarrel, @performance.verdicts()).stars
   @saved.change(it => it.record(index, stars))
-  if @is_reconciled { replay(beats_of_silence: 4.0) } else { enter(:over) }
+  if @is_reconciled { replay(beats_of_silence: 4) } else { enter(:over) }
 }
 
 fn sound_beat() {
   if settings.is_muted { return }
-  late = (@position - F64(@beat)) * @beat_seconds
+  late = @pulse.fraction * @beat_seconds
   if @heard is some(heard) {
     Speaker.play(heard, if heard.is_last { 2.0 * @beat_seconds } else { @beat_seconds }, late)
   } else if @phase == :playing {
@@ -168,10 +178,8 @@ task keep_time {
   var last_frame = await Window.next_frame()
   loop {
     now = await Window.next_frame()
-    last_beat = @beat
-    @position += min(now - last_frame, longest_frame_ms) / 1000.0 / @beat_seconds
+    if @pulse.pass_frame(max(now - last_frame, 0.0), @tempo) { next_beat() }
     last_frame = now
-    if @beat > last_beat { next_beat() }
   }
 }
 

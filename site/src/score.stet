@@ -5,15 +5,16 @@ import ./notation {
   Span, Voice, bassoon_spans, beat_width, clarinet_spans, height, middle_of, zigzag,
 }
 import ./performance { Performance }
+import ./pulse { Pulse }
 import ./scoring { sigh_bonus, sour_beats }
 
-// With a `position`, in beats, the score rolls past a playhead. Without one it lies still, to be
-// read.
+// With a `beat`, the score rolls past a playhead. Without one it lies still, to be read.
 // `cues` says how many waits to suggest for each of the clarinet's notes.
-pub view Score(performance: Performance, position: F64?, cues: [Int], children: view()) {
+pub view Score(performance: Performance, beat: Int?, pulse: Pulse, cues: [Int], children: view()) {
   live beats = performance.bassoon.size
-  live sounding = position.map(at => at.floor().to_int_clamped(-1, @beats)) else -1
-  live is_rolling = position is not none
+  live sounding = beat else -1
+  live position = beat.map(whole => F64(whole) + pulse.fraction) else 0.0
+  live is_rolling = beat is not none
   live outlook = if @is_rolling { performance.verdicts_after_wait() } else { none }
   live sour = sour_beats(performance.verdicts())
 
@@ -25,7 +26,7 @@ pub view Score(performance: Performance, position: F64?, cues: [Int], children: 
         role="img"
         aria-label="The score, with {@sour.with_noun("sour beat", "sour beats")} out of {@beats}"
         style.aspect-ratio="{@beats * beat_width} / {height}"
-        style.translate="{-100.0 * (position else 0.0) / F64(@beats)}%"
+        style.translate="{-100.0 * @position / F64(@beats)}%"
       >
         <Lines performance={performance} sounding={@sounding}/>
         <Cues spans={clarinet_spans(performance.clarinet)} cues={cues}/>

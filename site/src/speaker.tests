@@ -35,3 +35,19 @@ test "the reconciled duet plays back once by itself, with the player's own waits
   duet = "E C D G F - G E C A G - A C D B C"
   expect spell(played().filter_map(heard => heard.clarinet)) == "{duet} {duet}"
 }
+
+test "a page that stutters still plays every note, in the performance and in its playback" {
+  tab = play_to(3)
+  tab.press("space")
+  wait(6s)
+  tab.press("space")
+
+  // Each frame now lasts longer than a beat.
+  tab.type("Pace", "Fast")
+  tab.set_frame_rate(1)
+  wait(3m)
+  high = "E C D G - F G E C A - G A C D B C"
+  low = "C E G B A - E G A - E G F A G G C"
+  expect spell(played().filter_map(heard => heard.clarinet)) == "{high} {high}"
+  expect spell(played().map(heard => heard.bassoon)) == "{low} {low}"
+}
