@@ -1,3 +1,4 @@
+import random
 import test_tabs { BrowserTab, css, wait }
 import ./keys { note_name }
 import ./reading { Silence, play_to, text_of }
@@ -5,10 +6,6 @@ import ./reading { Silence, play_to, text_of }
 with test_tabs, Speaker = Silence {}
 
 type Move = tap | hold | let_go | pause_and_resume | step_by_hand | start_over
-
-// Each move is followed by a few beats of listening.
-type Beats = Int where 0 <= it <= 4
-type Moves = List<(Move, Beats)> where it.size <= 8
 
 // The first scene, as README.md describes the game. A "-" in `clarinet` is a wait.
 type Model {
@@ -116,13 +113,14 @@ fn last_heard() -> Text {
   if sounding.clarinet is some(tone) { "{low} | {note_name(tone.pitch)}" } else { low }
 }
 
-test "the same note is lit, heard and held, whatever the player does" (moves: Moves) {
+test "the same note is lit, heard and held, whatever the player does" {
   set_time_limit(120s)
+  var rng = random.new(each(0..16))
   tab = play_to(-1)
   var model = Model { beat: -1 }
-  for (move, beats) in moves {
-    make_move(tab, edit model, move)
-    listen(tab, edit model, beats)
+  for _ in 0..12 {
+    make_move(tab, edit model, Move.all[rng.below(Move.all.size)])
+    listen(tab, edit model, rng.below(5))
   }
 }
 
