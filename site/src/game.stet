@@ -48,6 +48,12 @@ live saved = storage.slot("progress", Progress {})
 
 pub var shows_cues = is_learning()
 
+// Stars are judged against `quarrel`, so the performance has to be of that one, and whole.
+tested claim @performance.bassoon == @quarrel.bassoon
+  and @performance.clarinet.notes == @quarrel.original.notes
+
+tested claim @performance.is_over() == (@phase is :over | :replaying)
+
 pub live is_holding = @grips.size > 0
 pub live is_rolling = @phase is :playing | :paused | :replaying
 pub live is_reconciled = @performance.is_over() and is_peaceful(@performance.verdicts())
