@@ -58,7 +58,10 @@ fn wobble(context: AudioContext, rate: F64, depth: F64) -> GainNode {
 // The tone dies away by itself unless another follows, so none can stick if the page stalls.
 pub fn Reed.play(self, tone: Tone, at: F64, seconds: F64, is_cross: Bool) {
   @breath.gain.cancel_scheduled_values(at)
-  start = if tone.is_tied { at } else { @tongue(tone.pitch, at) }
+  start = if tone.is_tied { at } else { @tongue(at) }
+
+  // A tied tone is tuned too, since its note may have begun while the sound was off.
+  @oscillator.frequency.set_value_at_time(frequency(tone.pitch), start)
   @breath.gain.set_target_at_time(@loudness, start, if tone.is_tied { 0.15 } else { 0.018 })
   @breath.gain.set_target_at_time(@loudness * 0.7, start + seconds * 0.35, seconds * 0.5)
   @breath.gain.set_target_at_time(0, start + seconds + 0.05, 0.09)
@@ -71,11 +74,10 @@ pub fn Reed.play(self, tone: Tone, at: F64, seconds: F64, is_cross: Bool) {
 }
 
 // Stops the reed for an instant to change its note, and returns when the new one can start.
-fn Reed.tongue(self, pitch: Pitch, at: F64) -> F64 {
+fn Reed.tongue(self, at: F64) -> F64 {
   start = at + 0.025
   @breath.gain.set_target_at_time(0, at, 0.009)
   @brightness.frequency.set_target_at_time(@cutoff * 0.4, at, 0.009)
-  @oscillator.frequency.set_value_at_time(frequency(pitch), start)
   start
 }
 

@@ -127,6 +127,10 @@ class Listening(unittest.TestCase):
         sound = record(11, [START, press(1.1, "Escape"), click(4, "Resume")])
         self.assertEqual(transcribe(sound, beats=7), ("C3 _ _ _ E3 G2 B2", "E5 _ _ _ C5 D5 G5"))
 
+    def test_sound_that_comes_back_on_during_a_long_note_has_that_notes_pitch(self):
+        sound = record(10, [START, click(1.1, "Sound"), press(4.3, " "), click(4.5, "Sound")])
+        self.assertEqual(transcribe(sound, beats=7), ("C3 _ _ _ _ A2 E3", "E5 _ _ _ _ F5 G5"))
+
 
 if __name__ == "__main__":
     unittest.main()
