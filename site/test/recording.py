@@ -6,6 +6,7 @@ import json
 import os
 import pathlib
 import queue
+import re
 import shutil
 import subprocess
 import tempfile
@@ -21,6 +22,8 @@ def record(seconds, moves):
     plan = json.dumps({"seconds": seconds, "sampleRate": SAMPLE_RATE, "moves": moves})
     recorder = f'<script src="/recorder.js" data-plan="{html.escape(plan)}"></script>'
     page = (site / "index.html").read_bytes().replace(b"</title>", b"</title>" + recorder.encode(), 1)
+    # The page's content policy may not let the recorder post anything.
+    page = re.sub(rb'<meta http-equiv="Content-Security-Policy"[^>]*>', b"", page)
     added = {
         "/": ("text/html", page),
         "/recorder.js": ("text/javascript", pathlib.Path(__file__).with_name("recorder.js").read_bytes()),
