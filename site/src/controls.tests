@@ -5,6 +5,7 @@ import ./speaker { Speaker }
 with test_tabs, Speaker = Silence {}
 
 test "two taps in the right places restore the duet" {
+  set_time_limit(120s)
   tab = play_to(3)
   expect text_of(tab, ".note.now text") == "B | G"
   tab.press("space")
@@ -31,6 +32,21 @@ test "one click, tap or key spends one wait" {
 
   wait(3s)
   expect text_of(tab, "#waits") == "1 wait left"
+}
+
+test "a right click spends no wait" {
+  set_time_limit(120s)
+  tab = play_to(0)
+  tab.right_click("Hold to wait")
+  wait(3s)
+  expect text_of(tab, "#waits") == "2 waits left"
+}
+
+test "the arrow key skips no note while the clock runs, or in a pause" {
+  tab = play_to(3)
+  if each(false, true) { tab.press("escape") }
+  tab.press("right")
+  expect text_of(tab, ".note.now text") == "B | G"
 }
 
 test "holding spends a wait on each beat, while the bassoon carries on" {

@@ -42,6 +42,17 @@ test "the reconciled duet plays back once by itself, with the player's own waits
   expect spell(played().filter_map(heard => heard.clarinet)) == "{duet} {duet}"
 }
 
+test "a playback that's asked for has every note, even after one that was stopped" {
+  tab = play_through([3, 9])
+  wait(5s)
+  tab.click("Stop playback")
+  earlier = played().size
+  tab.click("Play it back")
+  wait(15s)
+  expect spell(played()[earlier..].filter_map(heard => heard.clarinet))
+    == "E C D G - F G E C A - G A C D B C"
+}
+
 test "a page that stutters still plays every note, in the performance and in its playback" {
   tab = play_to(3)
   tab.press("space")

@@ -113,7 +113,8 @@ class Listening(unittest.TestCase):
         self.assert_silent(sound, 23, 1)
 
     def test_two_waits_restore_the_duet_which_plays_back(self):
-        sound = record(36, [START, press(3.5, " "), press(9.5, " ")])
+        # The second is a bare click, as a screen reader sends, which a page test can't make.
+        sound = record(36, [START, press(3.5, " "), click(9.5, "Hold to wait")])
         self.assertEqual(transcribe(sound), (BASSOON, DUET))
 
         # The playback has 104 beats a minute, and begins with four of silence.
@@ -124,8 +125,10 @@ class Listening(unittest.TestCase):
         self.assert_silent(sound, 35, 1)
 
     def test_a_pause_cuts_both_notes_short_and_resuming_takes_them_again(self):
-        sound = record(11, [START, press(1.1, "Escape"), click(4, "Resume")])
-        self.assertEqual(transcribe(sound, beats=7), ("C3 _ _ _ E3 G2 B2", "E5 _ _ _ C5 D5 G5"))
+        for pause in [press(1.1, "Escape"), (FIRST_BEAT + 1.1, "leave")]:
+            with self.subTest(pause):
+                sound = record(11, [START, pause, click(4, "Resume")])
+                self.assertEqual(transcribe(sound, beats=7), ("C3 _ _ _ E3 G2 B2", "E5 _ _ _ C5 D5 G5"))
 
     def test_sound_that_comes_back_on_during_a_long_note_has_that_notes_pitch(self):
         sound = record(10, [START, click(1.1, "Sound"), press(4.3, " "), click(4.5, "Sound")])

@@ -37,6 +37,9 @@
       if (!control) throw new Error(`the page has no "${name}" at ${context.currentTime} s`);
       control.click();
     },
+    leave() {
+      dispatchEvent(new Event("blur"));
+    },
     press(key) {
       for (const type of ["keydown", "keyup"]) {
         document.querySelector("main").dispatchEvent(new KeyboardEvent(type, { key, bubbles: true }));
