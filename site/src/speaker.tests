@@ -59,9 +59,12 @@ test "a page that stutters still plays every note, in the performance and in its
   wait(6s)
   tab.press("space")
 
-  // Each frame now lasts longer than a beat.
+  // Each frame now lasts longer than a beat, and the music slows down for them.
   tab.type("Pace", "Fast")
   tab.set_frame_rate(1)
+  wait(6s)
+  expect played().size == 11
+
   wait(3m)
   high = "E C D G - F G E C A - G A C D B C"
   low = "C E G B A - E G A - E G F A G G C"

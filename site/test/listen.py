@@ -113,8 +113,8 @@ class Listening(unittest.TestCase):
         self.assert_silent(sound, 23, 1)
 
     def test_two_waits_restore_the_duet_which_plays_back(self):
-        # The second is a bare click, as a screen reader sends, which a page test can't make.
-        sound = record(36, [START, press(3.5, " "), click(9.5, "Hold to wait")])
+        # The first is a bare click, as a screen reader sends, which a page test can't make.
+        sound = record(36, [START, click(3.5, "Hold to wait"), press(9.5, " ")])
         self.assertEqual(transcribe(sound), (BASSOON, DUET))
 
         # The playback has 104 beats a minute, and begins with four of silence.
