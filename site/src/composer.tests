@@ -1,4 +1,4 @@
-import ./performance { restore }
+import ./restoring { restore }
 
 const waltz = Recipe { key: :g_minor, meter: :waltz, phrases: 2, holds: 3, long_holds: 1 }
 

@@ -1,5 +1,5 @@
 // One go at a quarrel. Only two things can happen in it: a beat passes, or the player waits.
-import ./harmony { Pitch, Verdict, is_peaceful, judge, verdict_at }
+import ./harmony { Pitch, Verdict, judge, verdict_at }
 import ./part { Part }
 import ./quarrel { Quarrel }
 
@@ -112,42 +112,4 @@ pub fn Performance.advance(edit self, is_holding: Bool) {
   if @is_over() { return }
   if is_holding and not @clarinet.is_wait(@beat + 1) { @wait() }
   @beat += 1
-}
-
-// Plays a quarrel perfectly, by the player's own moves. Its claims show that each one can be won.
-pub fn restore(quarrel: Quarrel) -> Performance {
-  claim result.is_over() and result.waits_left() == 0
-  claim result.bassoon == quarrel.bassoon and result.clarinet == quarrel.original
-  claim is_peaceful(result.verdicts())
-
-  goal = quarrel.original
-  var performance = Performance(quarrel)
-  for beat in 0..goal.beats() - 1 {
-    invariant performance.beat == beat and performance.bassoon == quarrel.bassoon
-    invariant follows_then_rushes(performance.clarinet, goal, beat)
-
-    proof never_skips(goal, beat + 1, goal.beats() - 1)
-    if goal.is_wait(beat + 1) { performance.wait() }
-    performance.advance(false)
-  }
-
-  performance.advance(false)
-  performance
-}
-
-// The part is the same as `goal` up to `beat`, and has no waits after it.
-spec fn follows_then_rushes(part: Part, goal: Part, beat: Int) -> Bool {
-  0 <= beat < goal.order.size
-    and part.order.size == beat + goal.notes.size - goal.order[beat]
-    and (every earlier in 0..=beat { part.order[earlier] == goal.order[earlier] })
-    and (every later in beat..part.order.size {
-      part.order[later] == goal.order[beat] + later - beat
-    })
-}
-
-proof fn never_skips(part: Part, from: Int, to: Int) {
-  require 0 <= from <= to < part.order.size
-  claim part.order[to] - part.order[from] <= to - from
-
-  if from < to { never_skips(part, from, to - 1) }
 }

@@ -1,3 +1,5 @@
+import ./harmony { is_peaceful }
+import ./restoring { restore }
 import ./samples { patient_quarrel, small_quarrel }
 
 test "any wait that sounds well makes peace, whether or not the duet had it" {

@@ -1,5 +1,6 @@
 import ./composer { compose }
-import ./performance { Performance, restore }
+import ./performance { Performance }
+import ./restoring { restore }
 import ./scoring { outcome }
 
 test "any seed gives each scene a real quarrel, which can be won" (seed: u32) {

@@ -1,6 +1,6 @@
 // Points and stars.
 import ./harmony { Verdict, is_peaceful, judge }
-import ./performance { Performance, restore }
+import ./performance { Performance }
 import ./quarrel { Quarrel }
 
 pub const harmony_points = 10
@@ -64,9 +64,4 @@ pub fn outcome(quarrel: Quarrel, verdicts: [Verdict]) -> Outcome {
   }
 
   if sour_beats(verdicts) * 2 <= sour_beats(quarrel.rushed_verdicts()) { :truce } else { :feud }
-}
-
-pub proof fn restoring_wins_and_listening_loses(quarrel: Quarrel, count_in: u8) {
-  claim outcome(quarrel, restore(quarrel).verdicts()).stars == 3
-  claim outcome(quarrel, Performance(quarrel, count_in: count_in).verdicts()).stars == 0
 }
