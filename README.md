@@ -7,10 +7,11 @@ back, and the bassoon gets to finish its sentence.
 The page composes its own tunes and synthesizes its own sound. It's written in Stet, whose pages are
 experimental, and has only been tried in Chromium.
 
-    stet run --watch    # serves the page
-    stet test           # runs the tests
-    stet prove          # proves the claims
-    stet release        # writes the site to site/dist
+    stet run --watch       # serves the page
+    stet test              # runs the tests
+    stet test --scripts    # also listens to the built page, with Python 3 and Chromium
+    stet prove             # proves the claims
+    stet release           # writes the site to site/dist
 
 ## How to play
 
@@ -28,33 +29,42 @@ Stars, the pace and the sound switch are kept in the browser.
 
 ## The rules, and what's proved
 
-These are proved, for any tune and any presses.
+These are proved, for any tune and any presses. The proofs are about plain functions, and stop where the
+page calls them or uses their answers.
 
-| Rule | Where, in site/src |
-|-|-|
-| The clarinet's part has all its notes, in their original order, and ends no later than the bassoon's. | part.stet, performance.stet |
-| A wait adds exactly one whole beat to the note that's sounding. What has been played stays as it was, and the rest comes one beat later. The waits can't be overspent. | performance.stet |
-| Harmony is judged from the two notes that sound together. No second, fourth, tritone or seventh passes for it. | harmony.stet, sounding.stet |
-| A clash is a sigh just when the next beat is harmony, and the clarinet steps down to it, or stays while the bassoon does. A sigh is worth more than plain harmony. | harmony.stet, scoring.stet |
-| Every quarrel has a clash, and comes from a duet in which each clash resolves and the two finish together. | quarrel.stet |
-| The player's own moves can restore that duet exactly, with the waits that are given. | `restore` in performance.stet |
-| The restored duet gets the best ending, and never waiting gets the worst. | scoring.stet |
+| Proved | Where, in site/src | Only tested |
+|-|-|-|
+| The clarinet's part has all its notes, in their original order, and ends no later than the bassoon's. | part, performance | That the page goes through each beat of it. |
+| A wait, from a tap or a held button, adds exactly one whole beat to the note that's sounding. What has been played stays as it was, as do the verdicts on beats that are over, and the rest comes one beat later. A wait is refused just when none is left or the clarinet is silent. | performance | That keys, clicks and touches become those taps and holds. |
+| The preview has just the verdicts that a wait would bring, and there's one whenever the player can wait. | performance | Drawing it. |
+| Harmony is judged from the two notes that sound together. Unisons, thirds, fifths, sixths and octaves are harmony, and nothing else is. | harmony | |
+| The notes that are chosen to sound on a beat are the two parts' own for that beat, with the score's verdict. A tie never swallows a new note. | sounding | That they reach the synthesizer, and come out at those pitches. |
+| A clash is a sigh just when the next beat is harmony, and the clarinet steps down to it, or stays while the bassoon does. | harmony | |
+| Points and stars are given as "How to play" says. | scoring | Showing them. |
+| Recording one quarrel's stars keeps its best, and changes no other's. | progress | That they're recorded for the quarrel that was played, and saved, even with two tabs. |
+| Every quarrel has a clash, and comes from a duet in which each clash resolves and the two finish together. No such duet is refused. | quarrel | That the composer finds one. |
+| The player's own moves can restore that duet exactly, with the waits that are given. That earns three stars, and never waiting earns none. | restoring | That the cues mark those moves. |
+| However long a frame takes, it passes at most a third of a beat, in any quarrel, at any pace and in the playback. At ten frames a second or more, the pulse keeps time. | pulse, and the tempos in game | That the page gives the pulse each frame, and moves on one beat when it says to. |
 
-These are only tested.
+These are only tested too.
 
-- That the composer finds a quarrel. Each duet that it writes is checked, and it would panic after 1,000
-  failures in a row.
-- That unisons, thirds, fifths, sixths and octaves all count as harmony, and that the points add up.
-- That the tunes keep to their ranges and end at home, that each duet has a sigh, and that the first three
-  quarrels can be settled just by waiting before each sour beat.
-- Everything between the rules and the player: the keys and the pointer, the clock, the drawing, the
-  playback, the saved stars, and which notes are sent to the synthesizer.
+- That the same note is lit, heard and held. Outside a playback, the playhead's beat is the performance's
+  own. game.tests plays the page beside a plain model, through taps, holds, pauses, steps and restarts.
+- That the performance is of the quarrel that's showing, and is reviewed only once it's over. These are the
+  `tested claim`s in game.stet, which the page tests check after each event.
+- That the tunes keep to their ranges and end at home.
+- The sound. site/test/listen.py plays the first quarrel on the built page, renders its output in Chromium,
+  and checks each instrument's pitches and ties, the ticks and the silences, and that it doesn't clip. Its
+  clock is simulated, so it wouldn't hear a real device's delay or dropouts. No test judges the timbre or a
+  sigh's bell, or can say whether a tune is beautiful.
 
-No test listens to the synthesizer's output, or can say whether a tune is beautiful.
+These are checked at run time, for each duet that the composer writes: that it has a sigh and enough
+clashes, and in the first three quarrels, that it can be settled just by waiting before each sour beat. The
+composer tries again if not, and would panic after 1,000 failures in a row.
 
 ## The code
 
-- **Rules:** harmony, part, quarrel, performance, scoring, sounding and progress.
+- **Rules:** harmony, part, quarrel, performance, scoring, restoring, sounding, pulse and progress.
 - **Composing:** keys, ground (the bassoon), melody (the clarinet), composer and scenes.
 - **State:** game and settings.
 - **Sound:** speaker and reeds.
