@@ -32,6 +32,12 @@ def click(beat, name):
     return (FIRST_BEAT + beat, "click", name)
 
 
+def step_through(beat_seconds):
+    """The moves that play the first scene in the pace "Beat by beat", from time 0."""
+    steps = [(beat * beat_seconds, "press", "ArrowRight") for beat in range(1, 17)]
+    return [(0, "pace", "stepwise"), START, *steps]
+
+
 def excerpt(samples, start, seconds):
     first = round(start * SAMPLE_RATE)
     return samples[first : first + round(seconds * SAMPLE_RATE)]
@@ -133,6 +139,10 @@ class Listening(unittest.TestCase):
     def test_sound_that_comes_back_on_during_a_long_note_has_that_notes_pitch(self):
         sound = record(10, [START, click(1.1, "Sound"), press(4.3, " "), click(4.5, "Sound")])
         self.assertEqual(transcribe(sound, beats=7), ("C3 _ _ _ _ A2 E3", "E5 _ _ _ _ F5 G5"))
+
+    def test_a_quick_step_past_the_clarinets_last_note_leaves_the_bassoon_alone(self):
+        sound = record(10, step_through(0.5))
+        self.assertEqual(transcribe(sound, 0, beat_seconds=0.5), (BASSOON, RUSHED))
 
 
 if __name__ == "__main__":

@@ -40,6 +40,11 @@
     leave() {
       dispatchEvent(new Event("blur"));
     },
+    pace(name) {
+      const select = document.querySelector("select");
+      select.value = name;
+      select.dispatchEvent(new Event("change", { bubbles: true }));
+    },
     press(key) {
       for (const type of ["keydown", "keyup"]) {
         document.querySelector("main").dispatchEvent(new KeyboardEvent(type, { key, bubbles: true }));
