@@ -2,8 +2,10 @@
 """Listens to the built page, writes down each instrument's notes, and compares them with the score's."""
 import cmath
 import functools
+import itertools
 import math
 import operator
+import random
 import sys
 import unittest
 
@@ -32,10 +34,11 @@ def click(beat, name):
     return (FIRST_BEAT + beat, "click", name)
 
 
-def step_through(beat_seconds):
-    """The moves that play the first scene in the pace "Beat by beat", from time 0."""
-    steps = [(beat * beat_seconds, "press", "ArrowRight") for beat in range(1, 17)]
-    return [(0, "pace", "stepwise"), START, *steps]
+def step_through(times, waits=()):
+    """Plays in the pace "Beat by beat", with a beat between each time and the next."""
+    steps = [(at, "press", "ArrowRight") for at in times[1:-1]]
+    taps = [(times[beat] + 0.1, "press", " ") for beat in waits]
+    return [(0, "pace", "stepwise"), START, *sorted(steps + taps)]
 
 
 def excerpt(samples, start, seconds):
@@ -73,7 +76,11 @@ def bassoon_pitch(samples):
 def clarinet_pitch(samples):
     """Anything fainter than this is the bassoon's echo, which can't be canceled."""
     loudest = max(PITCHES, key=lambda pitch: strength(samples, pitch))
-    return loudest if strength(samples, loudest) > 0.1 else None
+    if strength(samples, loudest) <= 0.1:
+        return None
+
+    # The hall can make a note's third harmonic, which is 19 semitones up, a little the louder.
+    return loudest - 19 if strength(samples, loudest - 19) > 0.8 * strength(samples, loudest) else loudest
 
 
 def is_unbroken(samples, pitch, at):
@@ -81,11 +88,10 @@ def is_unbroken(samples, pitch, at):
     return min(levels) > 0.75 * levels[0]
 
 
-def write_down(samples, find_pitch, start, beats, beat_seconds):
+def write_down(samples, find_pitch, times):
     notes, previous = [], None
-    for beat in range(beats):
-        at = start + beat * beat_seconds
-        pitch = find_pitch(excerpt(samples, at + 0.3 * beat_seconds, 0.6 * beat_seconds))
+    for at, end in zip(times, times[1:]):
+        pitch = find_pitch(excerpt(samples, at + 0.3 * (end - at), 0.6 * (end - at)))
         if pitch is None:
             notes.append("_")
         elif pitch == previous and is_unbroken(samples, pitch, at):
@@ -96,13 +102,22 @@ def write_down(samples, find_pitch, start, beats, beat_seconds):
     return " ".join(notes)
 
 
-def transcribe(sound, start=FIRST_BEAT, beats=17, beat_seconds=1):
-    """Returns the bassoon's notes and the clarinet's."""
+def transcribe_between(sound, times):
+    """Returns the bassoon's notes and the clarinet's, for the beat between each time and the next."""
     left, right = sound
     return (
-        write_down(isolate(left, right), bassoon_pitch, start, beats, beat_seconds),
-        write_down(isolate(right, left), clarinet_pitch, start, beats, beat_seconds),
+        write_down(isolate(left, right), bassoon_pitch, times),
+        write_down(isolate(right, left), clarinet_pitch, times),
     )
+
+
+def transcribe(sound, start=FIRST_BEAT, beats=17, beat_seconds=1):
+    return transcribe_between(sound, [start + beat * beat_seconds for beat in range(beats + 1)])
+
+
+def without_ties(line):
+    notes = line.split()
+    return " ".join(itertools.accumulate(notes, lambda last, note: last if note == "-" else note))
 
 
 class Listening(unittest.TestCase):
@@ -141,8 +156,25 @@ class Listening(unittest.TestCase):
         self.assertEqual(transcribe(sound, beats=7), ("C3 _ _ _ _ A2 E3", "E5 _ _ _ _ F5 G5"))
 
     def test_a_quick_step_past_the_clarinets_last_note_leaves_the_bassoon_alone(self):
-        sound = record(10, step_through(0.5))
-        self.assertEqual(transcribe(sound, 0, beat_seconds=0.5), (BASSOON, RUSHED))
+        times = [beat * 0.5 for beat in range(18)]
+        self.assertEqual(transcribe_between(record(9, step_through(times)), times), (BASSOON, RUSHED))
+
+    def test_each_beat_has_its_own_notes_and_no_others_however_long_the_player_gives_it(self):
+        for wait_count in range(3):
+            draw = random.Random(wait_count)
+            waits = sorted(draw.sample(range(15), wait_count))
+            times = [0, *itertools.accumulate(draw.choice([0.4, 0.5, 0.6, 0.8]) for _ in range(17))]
+            clarinet = RUSHED.split()
+            for beat in waits:
+                clarinet.insert(beat + 1, "-")
+
+            # The growl of a clash looks like a break in a long note, so this compares only pitches.
+            with self.subTest(waits=waits):
+                sound = record(math.ceil(times[-1]), step_through(times, waits))
+                self.assertEqual(
+                    [without_ties(line) for line in transcribe_between(sound, times)],
+                    [without_ties(line) for line in (BASSOON, " ".join(clarinet[:17]))],
+                )
 
 
 if __name__ == "__main__":
