@@ -34,7 +34,12 @@ pub Synthesizer is Speaker {
     is_cross = sounding.verdict == :clash
     band.bassoon.play(sounding.bassoon, at, seconds, is_cross)
 
-    tone = sounding.clarinet else return
+    // A beat can end early, so the clarinet's last note isn't left to die away by itself.
+    tone = sounding.clarinet else {
+      band.clarinet.hush(at)
+      return
+    }
+
     band.clarinet.play(tone, at, seconds, is_cross)
     if sounding.resolves_sigh {
       band.ping(frequency(tone.pitch) * 2.0, 0.09, at, 1.6)
