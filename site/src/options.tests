@@ -21,6 +21,15 @@ test "beat by beat, the music waits for the player, and the duet still plays bac
   expect Speaker.play.calls.size == 2 * 17
 }
 
+test "the arrow key goes on a beat straight after Beat by beat is chosen" {
+  tab = play_to(3)
+  tab.type("Pace", "Beat by beat")
+  expect tab.is_focused("Pace") and tab.is_visible("Space waits, and → goes on")
+  tab.press("right")
+  wait(5s)
+  expect tab.value("Pace") == "stepwise" and text_of(tab, ".note.now text") == "A | F"
+}
+
 test "a slow pace fits seven beats into ten seconds" {
   tab = play_to(0)
   tab.type("Pace", "Slow")
