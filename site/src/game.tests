@@ -1,5 +1,5 @@
 import random
-import test_tabs { BrowserTab, css, wait }
+import test_tabs { BrowserTab, css, open_tab, wait }
 import ./keys { note_name }
 import ./reading { Silence, play_to, text_of }
 
@@ -133,4 +133,27 @@ test "after an interruption in the middle of a piece, a wait holds the note that
   make_move(tab, edit model, :tap)
   listen(tab, edit model, 12)
   expect model.clarinet.join(" ") == "E C D G F - G E C A G A C D B C"
+}
+
+fn options(tab: BrowserTab) -> (Text, Bool, Bool, Text) {
+  (tab.value("Pace"), tab.is_checked("Show cues"), tab.is_checked("Sound"), tab.address())
+}
+
+test "each of the game's keys does its job, and no other, whichever control has the focus" {
+  set_time_limit(120s)
+  tab = open_tab("/")
+  tab.type("Pace", "Beat by beat")
+  tab.click("Start")
+  var model = Model { beat: 0 }
+  before = options(tab)
+
+  // Tab goes once round the page.
+  for _ in 0..each(0..=tab.count(css("button, select, input, a, [tabindex]"))) { tab.press("tab") }
+
+  tab.press("right")
+  model.pass_beat()
+  expect_agreement(tab, model)
+  make_move(tab, edit model, :tap)
+  tab.press("escape")
+  expect tab.is_visible("Resume") and options(tab) == before
 }
