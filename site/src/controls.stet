@@ -4,13 +4,17 @@ import ./game
 import ./review { Review }
 import ./scoring { points, settled }
 
-// Space waits wherever the focus is, so that a stray click can't take the key away from the player.
+// These keys work wherever the focus is, so that a stray click can't take one away from the player.
 pub fn key_down(event: KeyEvent) {
   match event.key {
     " " if game.phase == :playing => grip_key(event)
     // A hold that outlasts the music mustn't press whichever button has the focus next.
     " " if event.repeat => event.prevent_default()
-    "ArrowRight" if not event.in_text_field => game.step()
+    // With Alt or Command, it's the browser's Forward.
+    "ArrowRight" if game.is_stepping and not event.alt and not event.meta => {
+      event.prevent_default()
+      game.step()
+    }
     "Escape" => game.pause()
     else => {}
   }

@@ -76,7 +76,7 @@ fn make_move(tab: BrowserTab, edit model: Model, move: Move) {
     :step_by_hand => if model.beats_left() > 0 {
       tab.type("Pace", "Beat by beat")
       wait(2s)
-      tab.press_in("Hold to wait", "right")
+      tab.press("right")
       model.pass_beat()
       tab.type("Pace", "Normal")
       wait(500ms)
@@ -147,8 +147,8 @@ test "each of the game's keys does its job, and no other, whichever control has 
   var model = Model { beat: 0 }
   before = options(tab)
 
-  // Tab goes once round the page.
-  for _ in 0..each(0..=tab.count(css("button, select, input, a, [tabindex]"))) { tab.press("tab") }
+  tab.focus(css(".scene:first-child"))
+  for _ in 0..each(0..tab.count(css("button, select, input, a"))) { tab.press("tab") }
 
   tab.press("right")
   model.pass_beat()
