@@ -1,4 +1,4 @@
-import test_tabs { css, open_tab }
+import test_tabs { BrowserTab, css, open_tab, wait }
 import ./reading { Silence, play_through, play_to, text_of }
 import ./speaker { Speaker }
 
@@ -52,4 +52,18 @@ test "the playhead crosses the notes that are sounding, and higher notes are dra
   // The tune begins E, C, D, G.
   notes = tab.bounding_boxes(css(".clarinet .note rect"))
   expect notes[3].y < notes[0].y < notes[2].y < notes[1].y
+}
+
+fn score_left(tab: BrowserTab) -> F64 { tab.bounding_box(css(".window > svg")).x }
+
+test "on a phone, the third quarrel opens at its first note after the second was scrolled" {
+  set_time_limit(120s)
+  tab = open_tab("/?scene=2")
+  tab.resize(390, 800)
+  start = score_left(tab)
+  tab.scroll_by(css(".window"), 400.0, 0.0)
+  wait(1s)
+  expect score_left(tab) < start
+  tab.click(css(".scene:nth-child(3)"))
+  expect score_left(tab) == start
 }
