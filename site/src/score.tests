@@ -67,3 +67,21 @@ test "on a phone, the third quarrel opens at its first note after the second was
   tab.click(css(".scene:nth-child(3)"))
   expect score_left(tab) == start
 }
+
+test "whatever changes the score on a phone, its first note is in sight" {
+  set_time_limit(120s)
+  tab = open_tab("/")
+  tab.resize(390, 800)
+  var changes: List<Text> = []
+  for scene in 2..=7 {
+    changes.extend(["New tunes", css(".scene:nth-child({scene})")])
+  }
+
+  for change in changes + ["Start"] {
+    tab.scroll_by(css(".window"), 400.0, 0.0)
+    wait(1s)
+    expect score_left(tab) < 0.0
+    tab.click(change)
+    expect 0.0 <= score_left(tab) < 390.0
+  }
+}
