@@ -17,7 +17,9 @@ view Page() {
       <Program/>
     </header>
     <Stage/>
+    // With the key, another quarrel's score opens at its first note.
     <Score
+      key={game.quarrel}
       performance={game.performance}
       beat={if game.is_rolling { game.beat } else { none }}
       pulse={game.pulse}

@@ -19,8 +19,8 @@ pub view Score(performance: Performance, beat: Int?, pulse: Pulse, cues: [Int], 
   live sour = sour_beats(performance.verdicts())
 
   <div class="score" class.rolling={@is_rolling}>
-    // The key puts the scroll bar back at the start when the score begins to roll, or is another.
-    <div class="window" key={(@is_rolling, @beats)}>
+    // The key puts the scroll bar back at the start when the score begins to roll.
+    <div class="window" key={@is_rolling}>
       <svg
         viewBox="0 0 {@beats * beat_width} {height}"
         role="img"
