@@ -130,3 +130,12 @@ test "letting go of Space after a pause doesn't resume" {
   tab.press("space")
   expect tab.is_visible("Hold to wait") and text_of(tab, "#waits") == "1 wait left"
 }
+
+test "someone with only a keyboard can find out what the round arrow does, before pressing it" {
+  set_time_limit(120s)
+  tab = play_to(2)
+  expect not tab.has_text(css(".desk"), "Start over")
+  tab.press("shift+tab")
+  wait(1s)
+  expect tab.is_focused("Start over") and tab.has_text(css(".desk"), "Start over")
+}
