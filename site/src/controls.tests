@@ -1,5 +1,7 @@
-import test_tabs { css, wait }
-import ./reading { Silence, drawn_notes, drawn_verdicts, play_to, restored, rushed, text_of }
+import test_tabs { css, open_tab, wait }
+import ./reading {
+  Silence, drawn_notes, drawn_verdicts, follow_cues, play_to, restored, rushed, text_of,
+}
 import ./speaker { Speaker }
 
 with test_tabs, Speaker = Silence {}
@@ -138,4 +140,29 @@ test "someone with only a keyboard can find out what the round arrow does, befor
   tab.press("shift+tab")
   wait(1s)
   expect tab.is_focused("Start over") and tab.has_text(css(".desk"), "Start over")
+}
+
+test "every button shows some words when Tab reaches it, in any phase and at any pace" {
+  set_time_limit(120s)
+  tab = open_tab("/")
+  tab.set_frame_rate(10)
+  match each(0..5) {
+    0 => {}
+    1 => tab.click("Start")
+    2 => {
+      tab.type("Pace", "Beat by beat")
+      tab.click("Start")
+    }
+    3 => {
+      tab.click("Start")
+      tab.press("escape")
+    }
+    else => follow_cues(tab)
+  }
+
+  tab.focus(css(".scene:first-child"))
+  while not tab.is_focused("Sound") {
+    tab.press("tab")
+    for words in tab.texts(css("button:focus")) { expect not words.is_blank() }
+  }
 }
