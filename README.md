@@ -72,4 +72,5 @@ composer tries again if not, and would panic after 1,000 failures in a row.
 
 The page uses Stet's look, icons and dialog. It leaves out widgets/shortcuts, which hears a key's press but
 not its release; widgets/tabs, whose arrow keys would change the quarrel in the middle of a
-performance; and widgets/tooltips, since a `title` is enough for its few icon buttons.
+performance; and widgets/tooltips, which takes Escape for itself while a tip shows, so the music wouldn't
+pause. An icon button shows its own label while the keyboard is on it.

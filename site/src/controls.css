@@ -45,6 +45,10 @@
 .next { flex: none; width: 3.4rem; height: 3.4rem; border-radius: 50%; touch-action: manipulation; }
 .idle { background: #dfe3e8; }
 
+button:has(> .label) { position: relative; }
+.label { display: none; position: absolute; top: 100%; margin-top: 0.4rem; font-size: 0.82rem; color: var(--ink); white-space: nowrap; }
+:focus-visible > .label { display: block; }
+
 @media (max-width: 820px) {
   .desk { grid-template-columns: 1fr 1fr; margin-top: 0.8rem; padding-bottom: 0.8rem; }
   .middle { grid-area: 1 / 1 / 2 / 3; }

@@ -70,6 +70,11 @@ view BigButton(label: Str, note: Str, ...button) {
   <button class="plain big" aria-label={label} autofocus ...>{label}<small>{note}</small></button>
 }
 
+// Only a mouse shows a title, so the label appears below the button while the keyboard is on it.
+view IconButton(label: Str, children: view(), ...button) {
+  <button aria-label={label} ...>children()<span class="label">{label}</span></button>
+}
+
 view WaitButton() {
   // A screen reader or a voice command sends a click, with no press before it.
   fn tap() {
@@ -77,9 +82,9 @@ view WaitButton() {
     game.release(:key("click"))
   }
 
-  <button class="ghost icon" aria-label="Start over" title="Start over" on.click={game.start()}>
+  <IconButton class="ghost icon" label="Start over" title="Start over" on.click={game.start()}>
     <Icon name={icons.rotate_ccw}/>
-  </button>
+  </IconButton>
 
   // With on.pointermove, the button hears the pointer lift even if it has slid off.
   <button
@@ -100,19 +105,14 @@ view WaitButton() {
     <small>{advice()}</small>
   </button>
   if game.is_stepping {
-    <button
-      class="primary next"
-      aria-label="Next beat"
-      title="Next beat (→)"
-      on.click={game.step()}
-    >
+    <IconButton class="primary next" label="Next beat" title="Next beat (→)" on.click={game.step()}>
       <Icon name={icons.arrow_right}/>
-    </button>
+    </IconButton>
     <p class="sr-only" id="forecast" role="status">{forecast()}</p>
   } else {
-    <button class="ghost icon" aria-label="Pause" title="Pause" on.click={game.pause()}>
+    <IconButton class="ghost icon" label="Pause" title="Pause" on.click={game.pause()}>
       <Icon name={icons.pause}/>
-    </button>
+    </IconButton>
   }
 }
 
