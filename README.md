@@ -54,9 +54,10 @@ These are only tested too.
   `tested claim`s in game.stet, which the page tests check after each event.
 - That the tunes keep to their ranges and end at home.
 - The sound. site/test/listen.py plays the first quarrel on the built page, renders its output in Chromium,
-  and checks each instrument's pitches and ties, the ticks and the silences, and that it doesn't clip. Its
-  clock is simulated, so it wouldn't hear a real device's delay or dropouts. No test judges the timbre or a
-  sigh's bell, or can say whether a tune is beautiful.
+  and checks each instrument's pitches and ties, the ticks, a sigh's bell and the silences, and that it
+  doesn't clip. It also steps through at an uneven pace, and checks each beat's pitches. Its clock is
+  simulated, so it wouldn't hear a real device's delay or dropouts. No test judges the timbre, or can say
+  whether a tune is beautiful.
 
 These are checked at run time, for each duet that the composer writes: that it has a sigh and enough
 clashes, and in the first three quarrels, that it can be settled just by waiting before each sour beat. The

@@ -115,6 +115,18 @@ def transcribe(sound, start=FIRST_BEAT, beats=17, beat_seconds=1):
     return transcribe_between(sound, [start + beat * beat_seconds for beat in range(beats + 1)])
 
 
+def beats_with_a_bell(sound):
+    """The bell is an octave above the clarinet's note, where the clarinet itself is faint."""
+    left, right = sound
+    samples = isolate(right, left)
+
+    def rings(at):
+        pitch = clarinet_pitch(excerpt(samples, at + 0.3, 0.6))
+        return strength(excerpt(samples, at + 0.05, 0.3), pitch + 12) > 0.035
+
+    return [beat for beat in range(17) if rings(FIRST_BEAT + beat)]
+
+
 def without_ties(line):
     notes = line.split()
     return " ".join(itertools.accumulate(notes, lambda last, note: last if note == "-" else note))
@@ -137,6 +149,7 @@ class Listening(unittest.TestCase):
         # The first is a bare click, as a screen reader sends, which a page test can't make.
         sound = record(36, [START, click(3.5, "Hold to wait"), press(9.5, " ")])
         self.assertEqual(transcribe(sound), (BASSOON, DUET))
+        self.assertEqual(beats_with_a_bell(sound), [5, 11], "its sighs are on beats 4 and 10")
 
         # The playback has 104 beats a minute, and begins with four of silence.
         beat_seconds = 60 / 104
