@@ -13,6 +13,29 @@ experimental, and has only been tried in Chromium.
     stet prove             # proves the claims
     stet release           # writes the site to site/dist
 
+## Questions for the owner
+
+The spec leaves these open. Each says what the page does today, and beats are counted from 1.
+
+- **Should the preview warn that a wait spoils a sigh?** It starts at the next beat. So on beat 8 of the
+  third quarrel, with no waits spent, it shows harmony next, but not that a wait turns the sounding sigh
+  into a clash. It could start at the sounding beat.
+- **Whose step earns the bonus?** The bassoon's counts only under a clarinet note that stays. So beat 12 of
+  the second quarrel, with no waits spent, is sour, though the bassoon steps down into harmony. Either
+  instrument's step could count.
+- **Do intervals go by ear, or by their names?** They go by semitones, and a step is one or two. So in a
+  minor key, F over G♯ is harmony, as a sixth, though it's written as a seventh. The duets of the third,
+  fifth and sixth quarrels each have such a beat. The composer could avoid them.
+- **Is the first star too easy?** Just holding the button from the start earns it in four of the seven
+  quarrels. It could ask for more than halving the sour beats.
+- **What should outlast a change of quarrel?** Choosing one, even the one that's showing, goes back to its
+  usual tunes, and Back doesn't return to the new ones. That and New tunes also reset Show cues. Both
+  could be kept.
+- **Should the page allow for slow speakers?** A wait holds the note that's lit, and with wireless
+  headphones the one that's heard may lag behind it. The score could be delayed to match.
+- **Should a pause, or turning the sound off, cut a sigh's bell short?** Only the two instruments stop.
+  The bell can be heard for about half a second longer than their echo.
+
 ## How to play
 
 - **Hold Space, or the big button,** and the clarinet lingers on its note. A tap is one beat. Escape
@@ -37,9 +60,9 @@ page calls them or uses their answers.
 | The clarinet's part has all its notes, in their original order, and ends no later than the bassoon's. | part, performance | That the page goes through each beat of it. |
 | A wait, from a tap or a held button, adds exactly one whole beat to the note that's sounding. What has been played stays as it was, as do the verdicts on beats that are over, and the rest comes one beat later. A wait is refused just when none is left or the clarinet is silent. | performance | That keys, clicks and touches become those taps and holds. |
 | The preview has just the verdicts that a wait would bring, and there's one whenever the player can wait. | performance | Drawing it. |
-| Harmony is judged from the two notes that sound together. Unisons, thirds, fifths, sixths and octaves are harmony, and nothing else is. | harmony | |
+| Harmony is judged from the two notes that sound together. Counted in semitones, unisons, thirds, fifths, sixths and octaves are harmony, and nothing else is. | harmony | |
 | The notes that are chosen to sound on a beat are the two parts' own for that beat, with the score's verdict. A tie never swallows a new note. | sounding | That they reach the synthesizer, and come out at those pitches. |
-| A clash is a sigh just when the next beat is harmony, and the clarinet steps down to it, or stays while the bassoon does. | harmony | |
+| A clash is a sigh just when the next beat is harmony, and the clarinet steps down to it by one or two semitones, or stays while the bassoon does. | harmony | |
 | Points and stars are given as "How to play" says. | scoring | Showing them. |
 | Recording one quarrel's stars keeps its best, and changes no other's. | progress | That they're recorded for the quarrel that was played, and saved, even with two tabs. |
 | Every quarrel has a clash, and comes from a duet in which each clash resolves and the two finish together. No such duet is refused. | quarrel | That the composer finds one. |

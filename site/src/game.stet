@@ -75,7 +75,7 @@ fn playback_tempo(of: Scene) -> F64 { F64(of.tempo + playback_haste) }
 
 pub fn best_stars(index: Int) -> Int { @saved.value.stars(index) }
 
-// The first scene shows its cues until the player has won a star there.
+// The first scene opens with its cues showing, until the player has won a star there.
 fn is_learning() -> Bool { @scene_index == 0 and best_stars(0) == 0 }
 
 pub fn toggle_cues() { @shows_cues = not @shows_cues }

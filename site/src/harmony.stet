@@ -25,7 +25,7 @@ pub fn verdict_at(bassoon: [Pitch], clarinet: [Pitch], beat: Int) -> Verdict {
   // Harmony depends on the two notes that sound together, and on nothing else.
   claim (result == :harmony) == (beat < clarinet.size and agree(bassoon[beat], clarinet[beat]))
 
-  // No second, fourth, tritone or seventh ever passes for harmony.
+  // Counted in semitones, no second, fourth, tritone or seventh ever passes for harmony.
   claim if result == :harmony {
     (clarinet[beat] - bassoon[beat]).abs() % 12 is not 1 | 2 | 5 | 6 | 10 | 11
   }
