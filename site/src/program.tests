@@ -53,3 +53,21 @@ test "following the cues wins the last quarrel, which offers an encore" {
   tab.click("Encore")
   expect text_of(tab, "#scene b") == "The Last Word" and drawn_notes(tab, "clarinet") != before
 }
+
+test "an address that was sent to a friend goes on giving the same tunes" {
+  for (query, tune, par) in [
+    ("tunes=4242", "G F G E D E G A F E A F D B C", 200),
+    ("scene=2&tunes=4242", "F A B♭ C E F D B♭ C B♭ C B♭ G A B♭ C B♭ G E G E F", 280),
+    ("scene=4&tunes=0", "B C D B A B F♯ G B D C E F♯ A G F♯ G E D B D E D C A F♯ B G", 360),
+    ("scene=5", "G F G C B♭ A D E♭ G F E♭ G E♭ D B♭ A C E♭ D E♭ D G F E♭ C B♭ G A B♭ F♯ G", 385),
+    (
+      "scene=99&tunes=-5",
+      "F D C B♭ D E♭ G A F A G E♭ B♭ C D C E♭ F E♭ F D G A F A G A F E♭ C D B♭ A C E♭ F D A B♭",
+      535,
+    ),
+  ] {
+    tab = open_tab("/?{query}")
+    expect drawn_notes(tab, "clarinet") == tune
+      and text_of(tab, "#par") == "points · {par} to match"
+  }
+}
