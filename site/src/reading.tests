@@ -11,17 +11,26 @@ import ./speaker { Speaker }
 pub const rushed = ".....x.x.xxx.xx__"
 pub const restored = "....s.....s......"
 
-// A letter for each beat that's drawn: "." for harmony, "s" for a sigh, "x" for a clash and "_" for
-// alone.
+pub const letters = [("harmony", "."), ("sigh", "s"), ("clash", "x"), ("alone", "_")]
+
+// A letter for each beat that's drawn.
 pub fn drawn_verdicts(tab: BrowserTab) -> Text {
-  var letters = ""
+  read_letters(tab, (beat, name) => ".beat.{name}[data-beat='{beat}']")
+}
+
+// A letter for each mark of the row "If you wait now", and a space for each beat that has none.
+pub fn drawn_outlook(tab: BrowserTab) -> Text {
+  read_letters(tab, (beat, name) => ".outlook [data-beat='{beat}'] .{name}")
+}
+
+fn read_letters(tab: BrowserTab, selector: fn(Int, Str) -> Text) -> Text {
+  var row = ""
   for beat in 0..tab.count(css(".beat")) {
-    for (name, letter) in [("harmony", "."), ("sigh", "s"), ("clash", "x"), ("alone", "_")] {
-      if tab.count(css(".beat.{name}[data-beat='{beat}']")) == 1 { letters.add(letter) }
-    }
+    found = letters.first_where(((name, _)) => tab.count(css(selector(beat, name))) == 1)
+    row.add(if found is some((_, letter)) { letter } else { " " })
   }
 
-  letters
+  row
 }
 
 pub fn drawn_notes(tab: BrowserTab, voice: Str) -> Text {
@@ -36,6 +45,15 @@ pub fn play_to(beat: Int) -> BrowserTab {
   tab.set_frame_rate(10)
   tab.click("Start")
   wait(3500ms + 1s * beat)
+  tab
+}
+
+// Starts a scene beat by beat, and goes on to `beat` without a wait.
+pub fn step_to(beat: Int, address: Str = "/") -> BrowserTab {
+  tab = open_tab(address)
+  tab.type("Pace", "Beat by beat")
+  tab.click("Start")
+  for _ in 0..beat { tab.press("right") }
   tab
 }
 
