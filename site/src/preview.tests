@@ -1,7 +1,11 @@
 // The row "If you wait now", and the forecast that's spoken. The code counts beats from 0, and the
 // forecast counts them from 1.
-import test_tabs
-import ./reading { Silence, drawn_outlook, drawn_verdicts, step_to, text_of }
+import random
+import test_tabs { BrowserTab }
+import ./composer { compose }
+import ./performance { Performance }
+import ./reading { Silence, drawn_outlook, drawn_verdicts, letter, step_to, text_of }
+import ./scenes { scenes }
 import ./speaker { Speaker }
 
 with test_tabs, Speaker = Silence {}
@@ -26,4 +30,46 @@ test "the forecast leaves out a sounding beat that a wait wouldn't change" {
   tab = step_to(3)
   expect drawn_outlook(tab) == "   .s......x.x.x_"
   expect text_of(tab, "#forecast") == "Beat 5: harmony, or sigh if you wait."
+}
+
+// Compares the preview with two scores: the one that's showing, and the one that a wait would
+// leave.
+fn expect_whole_preview(tab: BrowserTab, performance: Performance) {
+  var waited = copy performance
+  waited.wait()
+  can_wait = waited != performance
+  now = performance.beat
+
+  var row = "", spoken = List<Text>()
+  for beat, after in waited.verdicts() {
+    before = performance.verdicts()[beat]
+    row.add(if can_wait and (beat >= now or after != before) { letter(after) } else { " " })
+    if beat == now + 1 or (beat <= now and after != before) {
+      otherwise = if can_wait { ", or {after.name} if you wait" } else { "" }
+      spoken.push("Beat {beat + 1}: {before.name}{otherwise}.")
+    }
+  }
+
+  expect drawn_outlook(tab) == row
+  expect text_of(tab, "#forecast") == spoken.join(" ")
+}
+
+test "on every beat of every quarrel, the preview has each verdict that a wait would change" {
+  set_time_limit(120s)
+  index = each(0..scenes.size)
+  var rng = random.new(index)
+  seed = rng.below(1_000_000)
+  tab = step_to(0, address: "/?scene={index + 1}&tunes={seed}")
+  var performance = Performance(compose(scenes[index].recipe, seed))
+  while not performance.is_over() {
+    expect_whole_preview(tab, performance)
+    if rng.chance(0.15) {
+      tab.press("space")
+      performance.wait()
+      expect drawn_verdicts(tab) == performance.verdicts().map(letter).join("")
+    } else {
+      tab.press("right")
+      performance.advance(false)
+    }
+  }
 }

@@ -5,13 +5,19 @@
 //   rushed    E C D G F G E C A G A  C  D  B  C
 //   bassoon   C E G B A - E G A - E  G  F  A  G  G  C
 import test_tabs { BrowserTab, css, open_tab, wait }
+import ./harmony { Verdict }
 import ./sounding { Sounding }
 import ./speaker { Speaker }
 
 pub const rushed = ".....x.x.xxx.xx__"
 pub const restored = "....s.....s......"
 
-pub const letters = [("harmony", "."), ("sigh", "s"), ("clash", "x"), ("alone", "_")]
+pub table letter(verdict: Verdict) -> Text {
+  :harmony => "."
+  :sigh => "s"
+  :clash => "x"
+  :alone => "_"
+}
 
 // A letter for each beat that's drawn.
 pub fn drawn_verdicts(tab: BrowserTab) -> Text {
@@ -26,8 +32,8 @@ pub fn drawn_outlook(tab: BrowserTab) -> Text {
 fn read_letters(tab: BrowserTab, selector: fn(Int, Str) -> Text) -> Text {
   var row = ""
   for beat in 0..tab.count(css(".beat")) {
-    found = letters.first_where(((name, _)) => tab.count(css(selector(beat, name))) == 1)
-    row.add(if found is some((_, letter)) { letter } else { " " })
+    found = Verdict.all.first_where(verdict => tab.count(css(selector(beat, verdict.name))) == 1)
+    row.add(found.map(verdict => letter(verdict)) else " ")
   }
 
   row
