@@ -17,9 +17,6 @@ experimental, and has only been tried in Chromium.
 
 The spec leaves these open. Each says what the page does today, and beats are counted from 1.
 
-- **Should the preview warn that a wait spoils a sigh?** It starts at the next beat. So on beat 8 of the
-  third quarrel, with no waits spent, it shows harmony next, but not that a wait turns the sounding sigh
-  into a clash. It could start at the sounding beat.
 - **Whose step earns the bonus?** The bassoon's counts only under a clarinet note that stays. So beat 12 of
   the second quarrel, with no waits spent, is sour, though the bassoon steps down into harmony. Either
   instrument's step could count.
@@ -39,14 +36,16 @@ The spec leaves these open. Each says what the page does today, and beats are co
 ## How to play
 
 - **Hold Space, or the big button,** and the clarinet lingers on its note. A tap is one beat. Escape
-  pauses. The row along the bottom of the score shows what a wait would do to the beats ahead.
+  pauses. The row along the bottom of the score shows what a wait would do to the sounding beat and to
+  those ahead. A wait can make or spoil a sigh that's already sounding.
 - A beat of **harmony** earns 10 points. A **sigh**, which is a clash that resolves downward by a step,
   earns 25. Any other clash is sour and earns nothing, as is a beat where the bassoon is left alone.
 - Halve the sour beats for one star, and leave none for two. Match the original duet's points as well
   for three. Any waits that do it will count, whether or not they're the original's.
 - There are seven quarrels. **New tunes** composes one afresh, and the page's address then gives a friend
   the same tunes. **Show cues** marks the original's waits. The pace **Beat by beat** has no clock, and →
-  goes on to the next beat.
+  goes on to the next beat. There a screen reader hears the next beat's verdict, with and without a wait,
+  and the sounding beat's too if a wait would change it.
 
 Stars, the pace and the sound switch are kept in the browser.
 
@@ -59,7 +58,7 @@ page calls them or uses their answers.
 |-|-|-|
 | The clarinet's part has all its notes, in their original order, and ends no later than the bassoon's. | part, performance | That the page goes through each beat of it. |
 | A wait, from a tap or a held button, adds exactly one whole beat to the note that's sounding. What has been played stays as it was, as do the verdicts on beats that are over, and the rest comes one beat later. A wait is refused just when none is left or the clarinet is silent. | performance | That keys, clicks and touches become those taps and holds. |
-| The preview has just the verdicts that a wait would bring, and there's one whenever the player can wait. | performance | Drawing it. |
+| The preview has just the verdicts that a wait would bring, and there's one whenever the player can wait. | performance | That the row and the forecast leave out none that they should tell of. |
 | Harmony is judged from the two notes that sound together. Counted in semitones, unisons, thirds, fifths, sixths and octaves are harmony, and nothing else is. | harmony | |
 | The notes that are chosen to sound on a beat are the two parts' own for that beat, with the score's verdict. A tie never swallows a new note. | sounding | That they reach the synthesizer, and come out at those pitches. |
 | A clash is a sigh just when the next beat is harmony, and the clarinet steps down to it by one or two semitones, or stays while the bassoon does. | harmony | |

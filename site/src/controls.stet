@@ -116,12 +116,18 @@ view WaitButton() {
   }
 }
 
-// What the score shows of the next beat, for someone who can't see it.
+// What the score shows of the next beat, for someone who can't see it. The sounding beat comes
+// first, if a wait would change it.
 fn forecast() -> Text {
-  next = game.performance.beat + 1
-  coming = game.performance.verdicts().get(next) else return ""
+  now = game.performance.beat
+  next = now + 1
+  verdicts = game.performance.verdicts()
+  coming = verdicts.get(next) else return ""
   waited = game.performance.verdicts_after_wait() else return "Beat {next + 1}: {coming.name}."
-  "Beat {next + 1}: {coming.name}, or {waited[next].name} if you wait."
+  beats: List<Int> = if waited[now] == verdicts[now] { [next] } else { [now, next] }
+  beats
+    .map(beat => "Beat {beat + 1}: {verdicts[beat].name}, or {waited[beat].name} if you wait.")
+    .join(" ")
 }
 
 fn advice() -> Text {

@@ -1,7 +1,7 @@
 // The row "If you wait now", and the forecast that's spoken. The code counts beats from 0, and the
 // forecast counts them from 1.
 import random
-import test_tabs { BrowserTab }
+import test_tabs { BrowserTab, css }
 import ./composer { compose }
 import ./performance { Performance }
 import ./reading { Silence, drawn_outlook, drawn_verdicts, letter, step_to, text_of }
@@ -40,17 +40,22 @@ fn expect_whole_preview(tab: BrowserTab, performance: Performance) {
   can_wait = waited != performance
   now = performance.beat
 
-  var row = "", spoken = List<Text>()
+  var marks = List<Text>(), spoken = List<Text>()
   for beat, after in waited.verdicts() {
     before = performance.verdicts()[beat]
-    row.add(if can_wait and (beat >= now or after != before) { letter(after) } else { " " })
+    if can_wait and (beat >= now or after != before) {
+      marks.push(".outlook [data-beat='{beat}'] .{after.name}")
+    }
+
     if beat == now + 1 or (beat <= now and after != before) {
       otherwise = if can_wait { ", or {after.name} if you wait" } else { "" }
       spoken.push("Beat {beat + 1}: {before.name}{otherwise}.")
     }
   }
 
-  expect drawn_outlook(tab) == row
+  // Asking for all the marks at once is much quicker than drawn_outlook.
+  expect tab.count(css(".outlook .mark")) == marks.size
+  if can_wait { expect tab.count(css(marks.join(", "))) == marks.size }
   expect text_of(tab, "#forecast") == spoken.join(" ")
 }
 

@@ -28,12 +28,15 @@
   background: linear-gradient(to right, #1d1730e6, #1d173000);
 }
 
+/* The sounding beat's mark rolls half a beat past the playhead, so the label leaves it room. */
 .playhead span {
   position: absolute;
-  inset: 87.5% 0.5rem 0 0;
+  inset: 87.5% calc(0.13 * var(--score-height)) 0 0;
   display: grid;
   place-content: center end;
   font-size: clamp(0.68rem, 1.5vw, 0.85rem);
+  line-height: 1.05;
+  text-align: end;
   color: #d8d0ee;
 }
 

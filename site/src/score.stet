@@ -31,7 +31,7 @@ pub view Score(performance: Performance, beat: Int?, pulse: Pulse, cues: [Int], 
         <Lines performance={performance} sounding={@sounding}/>
         <Cues spans={clarinet_spans(performance.clarinet)} cues={cues}/>
         if @outlook is some(verdicts) {
-          <Outlook verdicts={verdicts} from={performance.beat + 1}/>
+          <Outlook verdicts={verdicts} from={performance.beat}/>
         }
       </svg>
     </div>
@@ -82,7 +82,7 @@ view Cues(spans: [Span], cues: [Int]) {
   }
 }
 
-// A row along the bottom, which shows what a wait would do to the beats ahead.
+// A row along the bottom, which shows what a wait would do to the sounding beat and those ahead.
 view Outlook(verdicts: [Verdict], from: Int) {
   <g class="outlook">
     for beat in from..verdicts.size {

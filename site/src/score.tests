@@ -30,8 +30,8 @@ test "a later scene shows its cues when asked" {
 
 test "the bottom row shows what a wait would do, while there's one to spend" {
   tab = play_to(3)
-  expect tab.is_visible("If you wait now") and tab.count(css(".outlook .mark")) == 13
-  expect tab.count(css(".outlook .harmony")) == 8
+  expect tab.is_visible("If you wait now") and tab.count(css(".outlook .mark")) == 14
+  expect tab.count(css(".outlook .harmony")) == 9
   for (beat, name) in [(4, "sigh"), (11, "clash"), (13, "clash"), (15, "clash"), (16, "alone")] {
     expect tab.count(css(".outlook [data-beat='{beat}'] .{name}")) == 1
   }
@@ -39,6 +39,20 @@ test "the bottom row shows what a wait would do, while there's one to spend" {
   tab.press("space")
   tab.press("space")
   expect not tab.is_visible("If you wait now") and tab.count(css(".outlook")) == 0
+}
+
+test "the sounding beat's mark stays clear of the row's label, on any screen" {
+  set_time_limit(120s)
+  screen = each((320, 660), (390, 1000), (620, 1100), (1280, 800))
+  tab = play_to(3)
+  tab.resize(screen.0, screen.1)
+
+  // The mark rolls toward the label, and is nearest as its beat ends.
+  wait(400ms)
+  expect tab.count(css(".beat.now[data-beat='3']")) == 1
+  mark = tab.bounding_box(css(".outlook [data-beat='3']"))
+  label = tab.bounding_box(css(".playhead span"))
+  expect label.x + label.width < mark.x
 }
 
 test "the playhead crosses the notes that are sounding, and higher notes are drawn higher" {
