@@ -1,5 +1,5 @@
-import test_tabs { BrowserTab, css, open_tab, wait }
-import ./reading { Silence, play_through, play_to, text_of }
+import test_tabs { BoundingBox, BrowserTab, css, open_tab, wait }
+import ./reading { Silence, play_through, play_to, step_to, text_of }
 import ./speaker { Speaker }
 
 with test_tabs, Speaker = Silence {}
@@ -39,6 +39,57 @@ test "the bottom row shows what a wait would do, while there's one to spend" {
   tab.press("space")
   tab.press("space")
   expect not tab.is_visible("If you wait now") and tab.count(css(".outlook")) == 0
+}
+
+fn is_in_line(one: BoundingBox, other: BoundingBox) -> Bool {
+  (one.x + one.width / 2.0 - (other.x + other.width / 2.0)).abs() < 1.0
+}
+
+// The beat that each of these is centered on, going by the screen alone.
+fn beats_on_screen(tab: BrowserTab, selector: Str) -> List<Int> {
+  beats = tab.bounding_boxes(css(".beat"))
+  tab.bounding_boxes(css(selector)).map(box => {
+    beats.find_where(beat => is_in_line(box, beat)) else panic("{selector} is between two beats")
+  })
+}
+
+test "each mark of the preview stands under the beat that it judges" {
+  set_time_limit(120s)
+  tab = step_to(3)
+  expect beats_on_screen(tab, ".outlook .harmony") == [3, 5, 6, 7, 8, 9, 10, 12, 14]
+  expect beats_on_screen(tab, ".outlook .sigh") == [4]
+  expect beats_on_screen(tab, ".outlook .clash") == [11, 13, 15]
+  expect beats_on_screen(tab, ".outlook .alone") == [16]
+
+  lowest = tab.bounding_boxes(css(".note rect")).map(box => box.y + box.height).max()
+  for mark in tab.bounding_boxes(css(".outlook .mark")) {
+    expect mark.y > (lowest else panic("no notes"))
+  }
+}
+
+// The tune's fourth note is its first G, and its ninth is its first A.
+fn expect_cues_over_g_and_a(tab: BrowserTab) {
+  notes = tab.bounding_boxes(css(".clarinet .note text"))
+  arrows = tab.bounding_boxes(css(".cue path"))
+  for (arrow, note) in [(arrows[0], notes[3]), (arrows[1], notes[8])] {
+    expect is_in_line(arrow, note) and 0.0 < note.y - (arrow.y + arrow.height) < note.height
+  }
+}
+
+test "each cue stands over the note to wait on, before and after a wait" {
+  set_time_limit(120s)
+  tab = open_tab("/")
+
+  // Otherwise the notes and the cues would be measured as they slide.
+  tab.set_reduced_motion(true)
+  expect beats_on_screen(tab, ".cue") == [3, 8]
+  expect_cues_over_g_and_a(tab)
+
+  tab.type("Pace", "Beat by beat")
+  tab.click("Start")
+  for key in ["right", "right", "right", "space"] { tab.press(key) }
+  expect beats_on_screen(tab, ".cue") == [3, 9]
+  expect_cues_over_g_and_a(tab)
 }
 
 test "the sounding beat's mark stays clear of the row's label, on any screen" {
