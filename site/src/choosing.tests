@@ -1,6 +1,11 @@
 // What outlasts a change of quarrel.
+import random
 import test_tabs { BrowserTab, css, open_tab }
-import ./reading { Silence, step_to, text_of }
+import ./composer { compose }
+import ./keys { note_name }
+import ./quarrel { Quarrel }
+import ./reading { Silence, drawn_notes, step_to, text_of }
+import ./scenes { scenes }
 import ./speaker { Speaker }
 
 with test_tabs, Speaker = Silence {}
@@ -32,4 +37,85 @@ test "Next quarrel leads to the tunes that it last had" {
 
   tab.click("Next quarrel")
   expect text_of(tab, "#scene b") == "Who Leads" and has_to_match(tab, 280)
+}
+
+type Move = choose | choose_again | new_tunes | play_a_little | win_and_go_on | reload
+
+// A visit to the page, as README.md describes it. A quarrel that has no seed has its usual tunes.
+type Visit { number: Int, seeds: Map<Int, Int> }
+
+fn Visit.new(number: Int, seed: Int) -> Visit {
+  Visit { number, seeds: Map.of([number], it => (it, seed)) }
+}
+
+fn Visit.seed(self) -> Int { @seeds.get(@number) else 11 }
+
+fn Visit.quarrel(self) -> Quarrel { compose(scenes[@number - 1].recipe, @seed()) }
+
+fn Visit.address(self) -> Text { "/?scene={@number}&tunes={@seed()}" }
+
+// Only the address can say which tunes were dealt.
+fn Visit.deal(edit self, tab: BrowserTab, button: Str) {
+  before = @quarrel()
+  tab.click(button)
+  @seeds[@number] = tab.address().cut_last('=').1?.to_int() else panic("the address has no seed")
+  expect @quarrel() != before
+}
+
+fn Visit.choose(edit self, tab: BrowserTab, number: Int) {
+  click_number(tab, number)
+  @number = number
+}
+
+fn Visit.win_and_go_on(edit self, tab: BrowserTab) {
+  duet = @quarrel().original
+  tab.click("Start")
+  for beat in 0..duet.beats() {
+    if duet.is_wait(beat + 1) { tab.press("space") }
+    tab.press("right")
+  }
+
+  if @number == scenes.size {
+    @deal(tab, "Encore")
+  } else {
+    tab.click("Next quarrel")
+    @number += 1
+  }
+}
+
+fn Visit.expect_on(self, tab: BrowserTab) {
+  expect text_of(tab, "#scene b") == scenes[@number - 1].title
+  expect drawn_notes(tab, "clarinet")
+    == @quarrel().original.notes.map(pitch => "{note_name(pitch)}").join(" ")
+  expect tab.address() == @address() and tab.is_visible("Start")
+}
+
+test "a quarrel's tunes change only when others are asked for, whatever the player does" {
+  set_time_limit(120s)
+  var rng = random.new(each(0..6))
+
+  // With three quarrels, the player often comes back to one.
+  first = [1, 5][rng.below(2)]
+  var visit = Visit(first + 1, 4242)
+  tab = open_tab(visit.address())
+  tab.type("Pace", "Beat by beat")
+  for _ in 0..24 {
+    match Move.all[rng.below(Move.all.size)] {
+      :choose => visit.choose(tab, first + rng.below(3))
+      :choose_again => visit.choose(tab, visit.number)
+      :new_tunes => visit.deal(tab, "New tunes")
+      :play_a_little => {
+        tab.click("Start")
+        tab.press("right")
+        visit.choose(tab, first + rng.below(3))
+      }
+      :win_and_go_on => visit.win_and_go_on(tab)
+      :reload => {
+        tab.reload()
+        visit = Visit(visit.number, visit.seed())
+      }
+    }
+
+    visit.expect_on(tab)
+  }
 }
