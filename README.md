@@ -25,9 +25,7 @@ The spec leaves these open. Each says what the page does today, and beats are co
   fifth and sixth quarrels each have such a beat. The composer could avoid them.
 - **Is the first star too easy?** Just holding the button from the start earns it in four of the seven
   quarrels. It could ask for more than halving the sour beats.
-- **What should outlast a change of quarrel?** Choosing one, even the one that's showing, goes back to its
-  usual tunes, and Back doesn't return to the new ones. That and New tunes also reset Show cues. Both
-  could be kept.
+- **What should outlast a change of quarrel?** That and New tunes reset Show cues. It could be kept.
 - **Should the page allow for slow speakers?** A wait holds the note that's lit, and with wireless
   headphones the one that's heard may lag behind it. The score could be delayed to match.
 - **Should a pause, or turning the sound off, cut a sigh's bell short?** Only the two instruments stop.
@@ -42,12 +40,15 @@ The spec leaves these open. Each says what the page does today, and beats are co
   earns 25. Any other clash is sour and earns nothing, as is a beat where the bassoon is left alone.
 - Halve the sour beats for one star, and leave none for two. Match the original duet's points as well
   for three. Any waits that do it will count, whether or not they're the original's.
-- There are seven quarrels. **New tunes** composes one afresh, and the page's address then gives a friend
-  the same tunes. **Show cues** marks the original's waits. The pace **Beat by beat** has no clock, and →
-  goes on to the next beat. There a screen reader hears the next beat's verdict, with and without a wait,
-  and the sounding beat's too if a wait would change it.
+- There are seven quarrels, and choosing one stops the music. **New tunes** composes the one that's showing
+  afresh. While the page is open, each quarrel keeps its tunes until you ask for others. The address names
+  those that are showing, so it gives a friend the same ones.
+- **Show cues** marks the original's waits.
+- The pace **Beat by beat** has no clock, and → goes on to the next beat. There a screen reader hears the
+  next beat's verdict, with and without a wait, and the sounding beat's too if a wait would change it.
 
-Stars, the pace and the sound switch are kept in the browser.
+Stars, the pace and the sound switch are kept in the browser. Of the tunes, a reload keeps only those that
+the address names. Changing the quarrel or its tunes adds nothing to the browser's history.
 
 ## The rules, and what's proved
 
@@ -74,6 +75,8 @@ These are only tested too.
   own. game.tests plays the page beside a plain model, through taps, holds, pauses, steps and restarts.
 - That the performance is of the quarrel that's showing, and is reviewed only once it's over. These are the
   `tested claim`s in game.stet, which the page tests check after each event.
+- That each quarrel keeps its tunes, and the address names them. choosing.tests plays the page beside a
+  model of a whole visit. program.tests pins the tunes of five addresses.
 - That the tunes keep to their ranges and end at home.
 - The sound. site/test/listen.py plays the first quarrel on the built page, renders its output in Chromium,
   and checks each instrument's pitches and ties, the ticks, a sigh's bell and the silences, and that it

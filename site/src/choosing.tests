@@ -41,10 +41,12 @@ test "Next quarrel leads to the tunes that it last had" {
 
 type Move = choose | choose_again | new_tunes | play_a_little | win_and_go_on | reload
 
-// A visit to the page, as README.md describes it. A quarrel that has no seed has its usual tunes.
-type Visit { number: Int, seeds: Map<Int, Int> }
+type Number = Int where 1 <= it <= 7
 
-fn Visit.new(number: Int, seed: Int) -> Visit {
+// A visit to the page, as README.md describes it. A quarrel that has no seed has its usual tunes.
+type Visit { number: Number, seeds: Map<Int, Int> }
+
+fn Visit.new(number: Number, seed: Int) -> Visit {
   Visit { number, seeds: Map.of([number], it => (it, seed)) }
 }
 
@@ -62,7 +64,7 @@ fn Visit.deal(edit self, tab: BrowserTab, button: Str) {
   expect @quarrel() != before
 }
 
-fn Visit.choose(edit self, tab: BrowserTab, number: Int) {
+fn Visit.choose(edit self, tab: BrowserTab, number: Number) {
   click_number(tab, number)
   @number = number
 }

@@ -32,7 +32,14 @@ claim every scene in scenes {
 
 pub var scene_index = (number_in_address("scene") else 1).clamp(1, scenes.size) - 1
 pub live scene = scenes[@scene_index]
-pub var quarrel = compose(@scene.recipe, number_in_address("tunes") else house_seed)
+
+// Each scene has a seed of its own, which only change_tunes changes.
+var seeds = List.filled_by(scenes.size, index => {
+  if index == @scene_index { number_in_address("tunes") else house_seed } else { house_seed }
+})
+
+live seed = @seeds[@scene_index]
+pub live quarrel = compose(@scene.recipe, @seed)
 pub var performance = Performance(@quarrel)
 pub var phase = Phase.ready
 
@@ -83,20 +90,24 @@ pub fn toggle_cues() { @shows_cues = not @shows_cues }
 fn number_in_address(name: Str) -> Int? { (try router.query(name)).to_int() }
 
 // The address names the quarrel, so that it outlasts a reload and can be sent to a friend.
-pub fn choose(index: Int, seed: Int = house_seed) {
+pub fn choose(index: Int) {
   Speaker.hush()
   @scene_index = index
-  @quarrel = compose(@scene.recipe, seed)
   @performance = Performance(@quarrel)
   @shows_cues = is_learning()
   enter(:ready)
-  router.replace("?scene={index + 1}&tunes={seed}")
+  router.replace("?scene={index + 1}&tunes={@seed}")
+}
+
+fn change_tunes(new_seed: Int) {
+  @seeds[@scene_index] = new_seed
+  choose(@scene_index)
 }
 
 // Two seeds can give the same short tune.
 pub fn deal_new_tunes() {
   before = @quarrel
-  while @quarrel == before { choose(@scene_index, seed: Random.below(1_000_000)) }
+  while @quarrel == before { change_tunes(Random.below(1_000_000)) }
 }
 
 pub fn start() {
