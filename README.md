@@ -41,8 +41,9 @@ The spec leaves these open. Each says what the page does today, and beats are co
 - Halve the sour beats for one star, and leave none for two. Match the original duet's points as well
   for three. Any waits that do it will count, whether or not they're the original's.
 - There are seven quarrels, and choosing one stops the music. **New tunes** composes the one that's showing
-  afresh. While the page is open, each quarrel keeps its tunes until you ask for others. The address names
-  those that are showing, so it gives a friend the same ones.
+  afresh, and **Usual tunes** then brings its usual ones back. While the page is open, each quarrel keeps
+  its tunes until you ask for others. The address names those that are showing, so it gives a friend the
+  same ones.
 - **Show cues** marks the original's waits.
 - The pace **Beat by beat** has no clock, and → goes on to the next beat. There a screen reader hears the
   next beat's verdict, with and without a wait, and the sounding beat's too if a wait would change it.

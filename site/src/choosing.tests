@@ -21,9 +21,34 @@ test "a quarrel keeps its tunes when it's chosen again, and after a look at anot
   click_number(tab, 2)
   expect has_to_match(tab, 280)
   click_number(tab, 5)
-  expect has_to_match(tab, 385)
+  expect has_to_match(tab, 385) and not tab.is_visible("Usual tunes")
   click_number(tab, 2)
   expect has_to_match(tab, 280) and tab.address() == "/?scene=2&tunes=4242"
+}
+
+test "Usual tunes brings them back, and then goes" {
+  tab = step_to(2, address: "/?scene=2&tunes=4242")
+  tab.click("Usual tunes")
+  expect has_to_match(tab, 295) and tab.address() == "/?scene=2&tunes=11"
+  expect not tab.is_visible("Usual tunes") and tab.is_focused("Start")
+}
+
+test "Usual tunes isn't offered when another seed has given the same ones" {
+  expect compose(scenes[0].recipe, 24146) == compose(scenes[0].recipe, 11)
+  expect not open_tab("/?tunes=24146").is_visible("Usual tunes")
+}
+
+test "Usual tunes appears beside New tunes, and on a wide screen doesn't move it" {
+  set_time_limit(120s)
+  width = each(320, 1280)
+  tab = open_tab("/")
+  tab.resize(width, 900)
+  before = tab.bounding_box("New tunes")
+  tab.click("New tunes")
+  (new, usual) = (tab.bounding_box("New tunes"), tab.bounding_box("Usual tunes"))
+  expect usual.y == new.y and usual.x >= new.x + new.width
+  expect not tab.overflows_horizontally(css("html"))
+  if width == 1280 { expect new == before }
 }
 
 test "Next quarrel leads to the tunes that it last had" {
@@ -39,7 +64,7 @@ test "Next quarrel leads to the tunes that it last had" {
   expect text_of(tab, "#scene b") == "Who Leads" and has_to_match(tab, 280)
 }
 
-type Move = choose | choose_again | new_tunes | play_a_little | win_and_go_on | reload
+type Move = choose | choose_again | new_tunes | usual_tunes | play_a_little | win_and_go_on | reload
 
 type Number = Int where 1 <= it <= 7
 
@@ -53,6 +78,8 @@ fn Visit.new(number: Number, seed: Int) -> Visit {
 fn Visit.seed(self) -> Int { @seeds.get(@number) else 11 }
 
 fn Visit.quarrel(self) -> Quarrel { compose(scenes[@number - 1].recipe, @seed()) }
+
+fn Visit.has_other_tunes(self) -> Bool { @quarrel() != Visit(@number, 11).quarrel() }
 
 fn Visit.address(self) -> Text { "/?scene={@number}&tunes={@seed()}" }
 
@@ -90,6 +117,7 @@ fn Visit.expect_on(self, tab: BrowserTab) {
   expect drawn_notes(tab, "clarinet")
     == @quarrel().original.notes.map(pitch => "{note_name(pitch)}").join(" ")
   expect tab.address() == @address() and tab.is_visible("Start")
+  expect tab.is_visible("Usual tunes") == @has_other_tunes()
 }
 
 test "a quarrel's tunes change only when others are asked for, whatever the player does" {
@@ -106,6 +134,10 @@ test "a quarrel's tunes change only when others are asked for, whatever the play
       :choose => visit.choose(tab, first + rng.below(3))
       :choose_again => visit.choose(tab, visit.number)
       :new_tunes => visit.deal(tab, "New tunes")
+      :usual_tunes => if visit.has_other_tunes() {
+        tab.click("Usual tunes")
+        visit.seeds[visit.number] = 11
+      }
       :play_a_little => {
         tab.click("Start")
         tab.press("right")

@@ -61,6 +61,9 @@ tested claim @performance.bassoon == @quarrel.bassoon
 
 tested claim @performance.is_over() == (@phase is :over | :replaying)
 
+// Another seed can give the usual tunes too.
+pub live has_usual_tunes = @seed == house_seed or @quarrel == compose(@scene.recipe, house_seed)
+
 pub live is_holding = @grips.size > 0
 pub live is_rolling = @phase is :playing | :paused | :replaying
 pub live is_reconciled = @performance.is_over() and is_peaceful(@performance.verdicts())
@@ -109,6 +112,8 @@ pub fn deal_new_tunes() {
   before = @quarrel
   while @quarrel == before { change_tunes(Random.below(1_000_000)) }
 }
+
+pub fn restore_usual_tunes() { change_tunes(house_seed) }
 
 pub fn start() {
   Speaker.hush()

@@ -1,13 +1,13 @@
 // The row of options at the foot of the page.
 import ./game
 import ./help { Help }
-import ./program { NewTunes }
+import ./program { Tunes }
 import ./settings { Pace }
 
 pub view Options() {
   <footer>
     <Help/>
-    <NewTunes/>
+    <Tunes/>
     <label>
       "Pace"
       <select value={settings.pace} on.change={settings.set_pace(value)}>

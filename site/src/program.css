@@ -17,6 +17,15 @@ nav { display: flex; gap: 0.25rem; }
 .scene:hover { background: #2b214214; }
 .scene[aria-current="true"] { background: var(--ink); color: var(--paper); }
 
+.tunes { display: flex; }
+
+/* Where there's room, Usual tunes is balanced by as much space on the left. New tunes then stays under
+   the mouse for another click. */
+@media (min-width: 920px) {
+  .usual { width: 8rem; }
+  :global(footer):has(.usual) { padding-left: 8rem; }
+}
+
 p { margin: 0; font-size: 0.95rem; color: var(--soft-ink); }
 
 @media (max-width: 600px) {

@@ -26,8 +26,15 @@ pub view SceneTitle() {
   </p>
 }
 
-pub view NewTunes() {
-  <button class="ghost small" on.click={game.deal_new_tunes()}>
-    <Icon name={icons.dices}/>"New tunes"
-  </button>
+pub view Tunes() {
+  <div class="tunes">
+    <button class="ghost small" on.click={game.deal_new_tunes()}>
+      <Icon name={icons.dices}/>"New tunes"
+    </button>
+    if not game.has_usual_tunes {
+      <button class="ghost small usual" on.click={game.restore_usual_tunes()}>
+        <Icon name={icons.undo_2}/>"Usual tunes"
+      </button>
+    }
+  </div>
 }
