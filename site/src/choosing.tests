@@ -64,6 +64,26 @@ test "Next quarrel leads to the tunes that it last had" {
   expect text_of(tab, "#scene b") == "Who Leads" and has_to_match(tab, 280)
 }
 
+test "Show cues stays as it was set, through new tunes and another quarrel" {
+  tab = open_tab("/")
+  expect tab.is_checked("Show cues")
+  tab.click("Show cues")
+  tab.click("New tunes")
+  expect not tab.is_checked("Show cues") and tab.count(css(".cue")) == 0
+  tab.click("Show cues")
+  click_number(tab, 3)
+  tab.click("New tunes")
+  expect tab.is_checked("Show cues") and tab.count(css(".cue")) == 3
+}
+
+test "until Show cues is set, only the first quarrel has them" {
+  tab = open_tab("/")
+  click_number(tab, 3)
+  expect not tab.is_checked("Show cues")
+  click_number(tab, 1)
+  expect tab.is_checked("Show cues")
+}
+
 type Move = choose | choose_again | new_tunes | usual_tunes | play_a_little | win_and_go_on | reload
 
 type Number = Int where 1 <= it <= 7
