@@ -84,12 +84,20 @@ test "until Show cues is set, only the first quarrel has them" {
   expect tab.is_checked("Show cues")
 }
 
-type Move = choose | choose_again | new_tunes | usual_tunes | play_a_little | win_and_go_on | reload
+type Move =
+  | choose
+  | choose_again
+  | new_tunes
+  | usual_tunes
+  | play_a_little
+  | win_and_go_on
+  | switch_cues
+  | reload
 
 type Number = Int where 1 <= it <= 7
 
 // A visit to the page, as README.md describes it. A quarrel that has no seed has its usual tunes.
-type Visit { number: Number, seeds: Map<Int, Int> }
+type Visit { number: Number, seeds: Map<Int, Int>, cues: Bool? = none }
 
 fn Visit.new(number: Number, seed: Int) -> Visit {
   Visit { number, seeds: Map.of([number], it => (it, seed)) }
@@ -138,9 +146,14 @@ fn Visit.expect_on(self, tab: BrowserTab) {
     == @quarrel().original.notes.map(pitch => "{note_name(pitch)}").join(" ")
   expect tab.address() == @address() and tab.is_visible("Start")
   expect tab.is_visible("Usual tunes") == @has_other_tunes()
+
+  is_learning = @number == 1 and tab.count(css(".scene:first-child .won")) == 0
+  shows_cues = @cues else is_learning
+  expect tab.is_checked("Show cues") == shows_cues and (tab.count(css(".cue")) > 0) == shows_cues
+  expect tab.value("Pace") == "stepwise" and tab.is_checked("Sound")
 }
 
-test "a quarrel's tunes change only when others are asked for, whatever the player does" {
+test "the tunes and the options change only when they're asked to, whatever the player does" {
   set_time_limit(120s)
   var rng = random.new(each(0..6))
 
@@ -164,6 +177,10 @@ test "a quarrel's tunes change only when others are asked for, whatever the play
         visit.choose(tab, first + rng.below(3))
       }
       :win_and_go_on => visit.win_and_go_on(tab)
+      :switch_cues => {
+        visit.cues = not tab.is_checked("Show cues")
+        tab.click("Show cues")
+      }
       :reload => {
         tab.reload()
         visit = Visit(visit.number, visit.seed())
