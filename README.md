@@ -25,7 +25,6 @@ The spec leaves these open. Each says what the page does today, and beats are co
   fifth and sixth quarrels each have such a beat. The composer could avoid them.
 - **Is the first star too easy?** Just holding the button from the start earns it in four of the seven
   quarrels. It could ask for more than halving the sour beats.
-- **What should outlast a change of quarrel?** That and New tunes reset Show cues. It could be kept.
 - **Should the page allow for slow speakers?** A wait holds the note that's lit, and with wireless
   headphones the one that's heard may lag behind it. The score could be delayed to match.
 - **Should a pause, or turning the sound off, cut a sigh's bell short?** Only the two instruments stop.
@@ -44,7 +43,8 @@ The spec leaves these open. Each says what the page does today, and beats are co
   afresh, and **Usual tunes** then brings its usual ones back. While the page is open, each quarrel keeps
   its tunes until you ask for others. The address names those that are showing, so it gives a friend the
   same ones.
-- **Show cues** marks the original's waits.
+- **Show cues** marks the original's waits. Once you set it, it stays so while the page is open. Until
+  then, only the first quarrel opens with cues, and only until it has a star.
 - The pace **Beat by beat** has no clock, and → goes on to the next beat. There a screen reader hears the
   next beat's verdict, with and without a wait, and the sounding beat's too if a wait would change it.
 
@@ -76,8 +76,8 @@ These are only tested too.
   own. game.tests plays the page beside a plain model, through taps, holds, pauses, steps and restarts.
 - That the performance is of the quarrel that's showing, and is reviewed only once it's over. These are the
   `tested claim`s in game.stet, which the page tests check after each event.
-- That each quarrel keeps its tunes, and the address names them. choosing.tests plays the page beside a
-  model of a whole visit. program.tests pins the tunes of five addresses.
+- That each quarrel keeps its tunes, that the address names them, and that Show cues stays as it's set.
+  choosing.tests plays the page beside a model of a whole visit. program.tests pins five addresses' tunes.
 - That the tunes keep to their ranges and end at home.
 - The sound. site/test/listen.py plays the first quarrel on the built page, renders its output in Chromium,
   and checks each instrument's pitches and ties, the ticks, a sigh's bell and the silences, and that it

@@ -54,6 +54,7 @@ var grips = Set<Grip>()
 live saved = storage.slot("progress", Progress {})
 
 pub var shows_cues = is_learning()
+var has_set_cues = false
 
 // Stars are judged against `quarrel`, so the performance has to be of that one, and whole.
 tested claim @performance.bassoon == @quarrel.bassoon
@@ -88,7 +89,10 @@ pub fn best_stars(index: Int) -> Int { @saved.value.stars(index) }
 // The first scene opens with its cues showing, until the player has won a star there.
 fn is_learning() -> Bool { @scene_index == 0 and best_stars(0) == 0 }
 
-pub fn toggle_cues() { @shows_cues = not @shows_cues }
+pub fn toggle_cues() {
+  @shows_cues = not @shows_cues
+  @has_set_cues = true
+}
 
 fn number_in_address(name: Str) -> Int? { (try router.query(name)).to_int() }
 
@@ -97,7 +101,7 @@ pub fn choose(index: Int) {
   Speaker.hush()
   @scene_index = index
   @performance = Performance(@quarrel)
-  @shows_cues = is_learning()
+  if not @has_set_cues { @shows_cues = is_learning() }
   enter(:ready)
   router.replace("?scene={index + 1}&tunes={@seed}")
 }
