@@ -35,6 +35,16 @@ test "pausing stops the sound" {
   expect Speaker.hush.calls.size == hushes + 1 and played().size == 2
 }
 
+test "resuming takes the beat's notes again, but not its bell" {
+  tab = play_to(3)
+  tab.press("space")
+  wait(2s)
+  tab.press("escape")
+  tab.click("Resume")
+  expect spell(played().filter_map(heard => heard.clarinet)) == "E C D G - F F"
+  expect played().count(heard => heard.resolves_sigh) == 1
+}
+
 test "the reconciled duet plays back once by itself, with the player's own waits" {
   _ = play_through([4, 10])
   wait(30s)
