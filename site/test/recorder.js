@@ -2,7 +2,7 @@
 // into memory, and runs the page's frames by that context's clock. So a recording is made by the
 // browser's real Web Audio, but comes out the same however busy the machine is.
 {
-  const { seconds, sampleRate, moves } = JSON.parse(document.currentScript.dataset.plan);
+  const { seconds, sampleRate, moves, hasHall } = JSON.parse(document.currentScript.dataset.plan);
   const frameSeconds = 1 / 50;
 
   const context = new OfflineAudioContext(2, seconds * sampleRate, sampleRate);
@@ -13,6 +13,9 @@
   context.resume = async () => { wokeAt = Math.min(wokeAt, context.currentTime); };
   Object.defineProperty(context, "state", { get: () => (wokeAt < Infinity ? "running" : "suspended") });
   window.AudioContext = function () { return context; };
+
+  // Without the hall's echo, whatever is heard is still being played.
+  if (!hasHall) window.ConvolverNode = function () { return new GainNode(context, { gain: 0 }); };
 
   const frameRequests = new Map();
   let lastRequest = 0;

@@ -16,10 +16,10 @@ SAMPLE_RATE = 24_000
 TIME_LIMIT_SECONDS = 120
 
 
-def record(seconds, moves):
+def record(seconds, moves, has_hall=True):
     """Returns the left and right channels. A move is such as (1.5, "click", "Start")."""
     site = pathlib.Path(os.environ["SITE"])
-    plan = json.dumps({"seconds": seconds, "sampleRate": SAMPLE_RATE, "moves": moves})
+    plan = json.dumps({"seconds": seconds, "sampleRate": SAMPLE_RATE, "moves": moves, "hasHall": has_hall})
     recorder = f'<script src="/recorder.js" data-plan="{html.escape(plan)}"></script>'
     page = (site / "index.html").read_bytes().replace(b"</title>", b"</title>" + recorder.encode(), 1)
     # The page's content policy may not let the recorder post anything.
