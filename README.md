@@ -27,8 +27,6 @@ The spec leaves these open. Each says what the page does today, and beats are co
   quarrels. It could ask for more than halving the sour beats.
 - **Should the page allow for slow speakers?** A wait holds the note that's lit, and with wireless
   headphones the one that's heard may lag behind it. The score could be delayed to match.
-- **Should a pause, or turning the sound off, cut a sigh's bell short?** Only the two instruments stop.
-  The bell can be heard for about half a second longer than their echo.
 
 ## How to play
 
@@ -37,6 +35,8 @@ The spec leaves these open. Each says what the page does today, and beats are co
   those ahead. A wait can make or spoil a sigh that's already sounding.
 - A beat of **harmony** earns 10 points. A **sigh**, which is a clash that resolves downward by a step,
   earns 25. Any other clash is sour and earns nothing, as is a beat where the bassoon is left alone.
+- A bell rings as a sigh resolves. It stops when the instruments do, whatever stops them, and doesn't come
+  back on resuming. Only the hall's echo lingers.
 - Halve the sour beats for one star, and leave none for two. Match the original duet's points as well
   for three. Any waits that do it will count, whether or not they're the original's.
 - There are seven quarrels, and choosing one stops the music. **New tunes** composes the one that's showing
@@ -81,9 +81,10 @@ These are only tested too.
 - That the tunes keep to their ranges and end at home.
 - The sound. site/test/listen.py plays the first quarrel on the built page, renders its output in Chromium,
   and checks each instrument's pitches and ties, the ticks, a sigh's bell and the silences, and that it
-  doesn't clip. It also steps through at an uneven pace, and checks each beat's pitches. Its clock is
-  simulated, so it wouldn't hear a real device's delay or dropouts. No test judges the timbre, or can say
-  whether a tune is beautiful.
+  doesn't clip. It also steps through at an uneven pace, and checks each beat's pitches.
+  site/test/silence.py stops the music in each way while a bell rings, and checks that only the echo is
+  left. Their clock is simulated, so they wouldn't hear a real device's delay or dropouts. No test judges
+  the timbre, or can say whether a tune is beautiful.
 
 These are checked at run time, for each duet that the composer writes: that it has a sigh and enough
 clashes, and in the first three quarrels, that it can be settled just by waiting before each sour beat. The

@@ -9,7 +9,7 @@ import ./pulse { Pulse, Tempo }
 import ./scenes { Scene, scenes }
 import ./scoring { outcome }
 import ./settings { Pace }
-import ./sounding { sounding_at }
+import ./sounding { Sounding, sounding_at }
 import ./speaker { Speaker }
 
 pub type Phase = ready | playing | paused | over | replaying
@@ -126,11 +126,12 @@ pub fn start() {
   resume()
 }
 
-// This takes the current beat from its beginning, to give the player time to react.
+// This takes the current beat from its beginning, to give the player time to react. A bell that
+// the pause cut short isn't struck again.
 pub fn resume() {
   enter(:playing)
   @pulse = Pulse()
-  sound_beat()
+  sound_beat(may_ring: false)
 }
 
 pub fn pause() {
@@ -188,11 +189,12 @@ fn finish() {
   if @is_reconciled { replay(beats_of_silence: 4) } else { enter(:over) }
 }
 
-fn sound_beat() {
+fn sound_beat(may_ring: Bool = true) {
   if settings.is_muted { return }
   late = @pulse.fraction * @beat_seconds
   if @heard is some(heard) {
-    Speaker.play(heard, if heard.is_last { 2.0 * @beat_seconds } else { @beat_seconds }, late)
+    seconds = if heard.is_last { 2.0 * @beat_seconds } else { @beat_seconds }
+    Speaker.play(Sounding { ..heard, resolves_sigh: heard.resolves_sigh and may_ring }, seconds, late)
   } else if @phase == :playing {
     Speaker.tick(late)
   }

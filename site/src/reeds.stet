@@ -64,7 +64,7 @@ pub fn Reed.play(self, tone: Tone, at: F64, seconds: F64, is_cross: Bool) {
   @oscillator.frequency.set_value_at_time(frequency(tone.pitch), start)
   @breath.gain.set_target_at_time(@loudness, start, if tone.is_tied { 0.15 } else { 0.018 })
   @breath.gain.set_target_at_time(@loudness * 0.7, start + seconds * 0.35, seconds * 0.5)
-  @breath.gain.set_target_at_time(0, start + seconds + 0.05, 0.09)
+  die_away(@breath, start + seconds)
   @brightness.frequency.set_target_at_time(
     if is_cross { @cutoff * 2.0 } else { @cutoff },
     start,
@@ -81,9 +81,14 @@ fn Reed.tongue(self, at: F64) -> F64 {
   start
 }
 
-pub fn Reed.hush(self, at: F64) {
-  @breath.gain.cancel_scheduled_values(at)
-  @breath.gain.set_target_at_time(0, at, 0.03)
+pub fn Reed.hush(self, at: F64) { cut_off(@breath, at) }
+
+// These are the two ways that a sound can end. The bell ends by them too.
+pub fn die_away(volume: GainNode, end: F64) { volume.gain.set_target_at_time(0, end + 0.05, 0.09) }
+
+pub fn cut_off(volume: GainNode, at: F64) {
+  volume.gain.cancel_scheduled_values(at)
+  volume.gain.set_target_at_time(0, at, 0.03)
 }
 
 pub fn frequency(pitch: Pitch) -> F64 { 440.0 * 2.0.pow(F64(pitch - 69) / 12.0) }

@@ -1,7 +1,7 @@
 // All of the page's sound goes through this port, so that tests can listen in.
 import browser
 import random
-import ./reeds { Reed, frequency }
+import ./reeds { Reed, cut_off, die_away, frequency }
 import ./sounding { Sounding }
 
 // `late` is how many seconds ago the beat began.
@@ -20,6 +20,11 @@ data Band { context: AudioContext, room: GainNode, bassoon: Reed, clarinet: Reed
 // A browser allows sound only after a click or a key press, so the band waits for its first note.
 var seated: Band? = none
 
+// A tick or a bell that may still be sounding. Its damper only ever closes, so it can't come back.
+data Ping { damper: GainNode, end: F64 }
+
+var pings: List<Ping> = []
+
 pub data Synthesizer {}
 
 pub Synthesizer is Speaker {
@@ -34,24 +39,40 @@ pub Synthesizer is Speaker {
     is_cross = sounding.verdict == :clash
     band.bassoon.play(sounding.bassoon, at, seconds, is_cross)
 
-    // A beat can end early, so the clarinet's last note isn't left to die away by itself.
-    tone = sounding.clarinet else {
+    if sounding.clarinet is some(tone) {
+      band.clarinet.play(tone, at, seconds, is_cross)
+      if sounding.resolves_sigh {
+        band.ping(frequency(tone.pitch) * 2.0, 0.09, at, 1.6)
+        band.ping(frequency(tone.pitch) * 4.0, 0.04, at + 0.1, 1.2)
+      }
+    } else {
+      // A beat can end early, so the clarinet's last note isn't left to die away by itself.
       band.clarinet.hush(at)
-      return
     }
 
-    band.clarinet.play(tone, at, seconds, is_cross)
-    if sounding.resolves_sigh {
-      band.ping(frequency(tone.pitch) * 2.0, 0.09, at, 1.6)
-      band.ping(frequency(tone.pitch) * 4.0, 0.04, at + 0.1, 1.2)
-    }
+    sustain_pings(at, seconds)
   }
 
   fn hush(self) {
     band = speaker.seated else return
     band.bassoon.hush(band.context.current_time)
     band.clarinet.hush(band.context.current_time)
+    hush_pings(band.context.current_time)
   }
+}
+
+// Like the reeds, they last through this beat, and then die away unless another follows.
+fn sustain_pings(at: F64, seconds: F64) {
+  @pings.retain(ping => ping.end > at)
+  for ping in @pings {
+    ping.damper.gain.cancel_scheduled_values(at)
+    die_away(ping.damper, at + seconds)
+  }
+}
+
+fn hush_pings(at: F64) {
+  for ping in @pings { cut_off(ping.damper, at) }
+  @pings.clear()
 }
 
 fn wake() -> Band? {
@@ -102,7 +123,13 @@ fn Band.ping(self, hertz: F64, loudness: F64, at: F64, seconds: F64) {
   volume = GainNode(@context, gain: 0)
   volume.gain.set_value_at_time(loudness, at)
   volume.gain.exponential_ramp_to_value_at_time(0.0005, at + seconds)
-  bell.connect(volume).connect(@room)
+  bell.connect(volume).connect(add_damper(@context, at + seconds)).connect(@room)
   bell.start(at)
   bell.stop(at + seconds)
+}
+
+fn add_damper(context: AudioContext, end: F64) -> GainNode {
+  damper = GainNode(context)
+  @pings.push(Ping { damper, end })
+  damper
 }
