@@ -13,21 +13,6 @@ experimental, and has only been tried in Chromium.
     stet prove             # proves the claims
     stet release           # writes the site to site/dist
 
-## Questions for the owner
-
-The spec leaves these open. Each says what the page does today, and beats are counted from 1.
-
-- **Whose step earns the bonus?** The bassoon's counts only under a clarinet note that stays. So beat 12 of
-  the second quarrel, with no waits spent, is sour, though the bassoon steps down into harmony. Either
-  instrument's step could count.
-- **Do intervals go by ear, or by their names?** They go by semitones, and a step is one or two. So in a
-  minor key, F over G♯ is harmony, as a sixth, though it's written as a seventh. The duets of the third,
-  fifth and sixth quarrels each have such a beat. The composer could avoid them.
-- **Is the first star too easy?** Just holding the button from the start earns it in four of the seven
-  quarrels. It could ask for more than halving the sour beats.
-- **Should the page allow for slow speakers?** A wait holds the note that's lit, and with wireless
-  headphones the one that's heard may lag behind it. The score could be delayed to match.
-
 ## How to play
 
 - **Hold Space, or the big button,** and the clarinet lingers on its note. A tap is one beat. Escape
@@ -35,10 +20,14 @@ The spec leaves these open. Each says what the page does today, and beats are co
   those ahead. A wait can make or spoil a sigh that's already sounding.
 - A beat of **harmony** earns 10 points. A **sigh**, which is a clash that resolves downward by a step,
   earns 25. Any other clash is sour and earns nothing, as is a beat where the bassoon is left alone.
+- The step is the clarinet's. The bassoon's step earns a sigh only under a clarinet note that stays.
+- Intervals go by ear, in semitones, whatever the notes are called. So F over G♯ is harmony, as a sixth,
+  though it's written as a seventh.
 - A bell rings as a sigh resolves. It stops when the instruments do, whatever stops them, and doesn't come
   back on resuming. Only the hall's echo lingers.
 - Halve the sour beats for one star, and leave none for two. Match the original duet's points as well
-  for three. Any waits that do it will count, whether or not they're the original's.
+  for three. Any waits that do it will count, whether or not they're the original's. The first star is
+  meant to be easy.
 - There are seven quarrels, and choosing one stops the music. **New tunes** composes the one that's showing
   afresh, and **Usual tunes** then brings its usual ones back. While the page is open, each quarrel keeps
   its tunes until you ask for others. The address names those that are showing, so it gives a friend the
@@ -50,6 +39,11 @@ The spec leaves these open. Each says what the page does today, and beats are co
 
 Stars, the pace and the sound switch are kept in the browser. Of the tunes, a reload keeps only those that
 the address names. Changing the quarrel or its tunes adds nothing to the browser's history.
+
+## Limits
+
+The page makes no allowance for slow speakers, such as wireless headphones. A wait holds the note that's
+lit, and the one that's heard may lag behind it. Beat by beat is the pace for those.
 
 ## The rules, and what's proved
 
