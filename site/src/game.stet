@@ -194,7 +194,8 @@ fn sound_beat(may_ring: Bool = true) {
   late = @pulse.fraction * @beat_seconds
   if @heard is some(heard) {
     seconds = if heard.is_last { 2.0 * @beat_seconds } else { @beat_seconds }
-    Speaker.play(Sounding { ..heard, resolves_sigh: heard.resolves_sigh and may_ring }, seconds, late)
+    resolves_sigh = heard.resolves_sigh and may_ring
+    Speaker.play(Sounding { ..heard, resolves_sigh }, seconds, late)
   } else if @phase == :playing {
     Speaker.tick(late)
   }

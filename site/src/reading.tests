@@ -14,9 +14,9 @@ pub const restored = "....s.....s......"
 
 pub table letter(verdict: Verdict) -> Text {
   :harmony => "."
-  :sigh => "s"
-  :clash => "x"
-  :alone => "_"
+  :sigh    => "s"
+  :clash   => "x"
+  :alone   => "_"
 }
 
 // A letter for each beat that's drawn.
