@@ -54,14 +54,14 @@ page calls them or uses their answers.
 |-|-|-|
 | The clarinet's part has all its notes, in their original order, and ends no later than the bassoon's. | part, performance | That the page goes through each beat of it. |
 | A wait, from a tap or a held button, adds exactly one whole beat to the note that's sounding. What has been played stays as it was, as do the verdicts on beats that are over, and the rest comes one beat later. A wait is refused just when none is left or the clarinet is silent. | performance | That keys, clicks and touches become those taps and holds. |
-| The preview has just the verdicts that a wait would bring, and there's one whenever the player can wait. | performance | That the row and the forecast leave out none that they should tell of. |
+| The preview has just the verdicts that a wait would bring, and there's one whenever the player can wait. | performance | That the row shows each one that a wait would change, under its own beat, and what the forecast says. |
 | Harmony is judged from the two notes that sound together. Counted in semitones, unisons, thirds, fifths, sixths and octaves are harmony, and nothing else is. | harmony | |
 | The notes that are chosen to sound on a beat are the two parts' own for that beat, with the score's verdict. A tie never swallows a new note. | sounding | That they reach the synthesizer, and come out at those pitches. |
 | A clash is a sigh just when the next beat is harmony, and the clarinet steps down to it by one or two semitones, or stays while the bassoon does. | harmony | |
 | Points and stars are given as "How to play" says. | scoring | Showing them. |
 | Recording one quarrel's stars keeps its best, and changes no other's. | progress | That they're recorded for the quarrel that was played, and saved, even with two tabs. |
 | Every quarrel has a clash, and comes from a duet in which each clash resolves and the two finish together. No such duet is refused. | quarrel | That the composer finds one. |
-| The player's own moves can restore that duet exactly, with the waits that are given. That earns three stars, and never waiting earns none. | restoring | That the cues mark those moves. |
+| The player's own moves can restore that duet exactly, with the waits that are given. That earns three stars, and never waiting earns none. | restoring | That the cues stand over the notes to wait on. |
 | However long a frame takes, it passes at most a third of a beat, in any quarrel, at any pace and in the playback. At ten frames a second or more, the pulse keeps time. | pulse, and the tempos in game | That the page gives the pulse each frame, and moves on one beat when it says to. |
 
 These are only tested too.
