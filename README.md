@@ -37,6 +37,28 @@ experimental, and has only been tried in Chromium.
 - The pace **Beat by beat** has no clock, and → goes on to the next beat. There a screen reader hears the
   next beat's verdict, with and without a wait, and the sounding beat's too if a wait would change it.
 
+### Slips and retakes
+
+Beats are counted from 1. A wait is on the beat whose note it carries into the next, so two taps on beat 4
+are waits on beats 4 and 5.
+
+- **The slip** is the first beat on which waiting, or not waiting, left no way to any peace. With two stars,
+  it's the first that left no way to three. Three stars have none. The review tells it, and the score marks
+  it and comes to rest with it in view.
+- A pause tells of a slip too, if it lost peace and its beat is over. In a lead-in, those are the beats
+  before the one that's sounding, or is first to sound. Nothing tells of a slip while you play.
+- **Take it from beat 11** begins a retake, which keeps your waits on earlier beats and gives back the rest.
+  It's judged, saved and played back whole. Try again and Start over go from the top.
+- At a clocked pace, a retake has the count-in, and then up to four beats as you played them. Through that
+  lead-in a press spends nothing and there's no preview. The points count up to those that your beat begins
+  with. Beat by beat opens on your beat.
+- In a review you can **pick** any beat on which the clarinet played. Click it on the resting score, or Tab
+  to the line at the score's foot and use ←, →, Home and End. The arrows pick nothing elsewhere, so one →
+  too many at the end of Beat by beat does no harm. A pick lasts until the review is left.
+- The score has numbered bars, in three for a waltz and four for a march. **The map** below it shows every
+  verdict, the slip once it's told, and the part that's in view. At rest, a click on it brings that place
+  into view. A paused score isn't at rest, and stays at its playhead.
+
 Stars, the pace and the sound switch are kept in the browser. Of the tunes, a reload keeps only those that
 the address names. Changing the quarrel or its tunes adds nothing to the browser's history.
 
