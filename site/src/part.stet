@@ -49,3 +49,21 @@ pub fn Part.linger(edit self, beat: Int) {
 
   @order.insert(beat + 1, @order[beat])
 }
+
+// The same part as far as `beat`, with no waits from there on.
+pub fn Part.rushed_from(self, beat: Int) -> Part {
+  require 0 <= beat < @order.size
+  claim result.notes == @notes and beat < result.order.size <= @order.size
+  claim every earlier in 0..=beat { result.order[earlier] == @order[earlier] }
+  claim every other: Int { result.is_wait(other) == (other <= beat and @is_wait(other)) }
+
+  note = @order[beat]
+  Part {
+    notes: @notes,
+    order: List.filled_by(beat + @notes.size - note, at => if at <= beat {
+      @order[at]
+    } else {
+      note + at - beat
+    }),
+  }
+}

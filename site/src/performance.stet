@@ -3,24 +3,57 @@ import ./harmony { Pitch, Verdict, judge, verdict_at }
 import ./part { Part }
 import ./quarrel { Quarrel }
 
-// `beat` is the one that's sounding. It's negative during the count-in.
+// `beat` is the one that's sounding. The count-in's beats come before `opening`, which is the first
+// to be heard, and the player can wait from `takeover` on. Both are 0, except in a retake.
 pub type Performance {
   pub readonly bassoon: List<Pitch>,
   pub readonly clarinet: Part,
   pub readonly beat: Int,
+  pub readonly opening: Int,
+  pub readonly takeover: Int,
 }
   // The waits are never overspent, so the clarinet has time for all of its notes.
   claim @clarinet.order.size <= @bassoon.size
   claim @beat <= @bassoon.size
+  claim 0 <= @opening <= @takeover < @clarinet.order.size
 
 pub fn Performance.new(quarrel: Quarrel, count_in: u8 = 0) -> Performance {
   claim result.bassoon == quarrel.bassoon and result.clarinet.notes == quarrel.original.notes
   claim result.waits_left() == quarrel.waits() and result.beat == -Int(count_in)
+  claim result.opening == 0 and result.takeover == 0
 
   Performance {
     bassoon: quarrel.bassoon,
     clarinet: Part(quarrel.original.notes),
     beat: -Int(count_in),
+    opening: 0,
+    takeover: 0,
+  }
+}
+
+// Another go, from `beat`. After the count-in, up to `lead_in` beats play as they were played.
+pub fn Performance.retake(self, beat: Int, count_in: u8 = 0, lead_in: u8 = 0) -> Performance {
+  require 0 <= beat < @clarinet.order.size
+  claim result.bassoon == @bassoon and result.clarinet.notes == @clarinet.notes
+  claim result.takeover == beat and result.opening == max(beat - lead_in, 0)
+  claim result.beat == result.opening - count_in
+
+  // The waits on earlier beats are kept, and the rest are given back.
+  claim every other: Int {
+    result.clarinet.is_wait(other + 1) == (other < beat and @clarinet.is_wait(other + 1))
+  }
+
+  // Nothing before its beat changes.
+  claim every earlier in 0..=beat { result.clarinet.order[earlier] == @clarinet.order[earlier] }
+  claim every earlier in 0..beat { result.verdicts()[earlier] == @verdicts()[earlier] }
+
+  opening = max(beat - lead_in, 0)
+  Performance {
+    bassoon: @bassoon,
+    clarinet: @clarinet.rushed_from(beat),
+    beat: opening - count_in,
+    opening,
+    takeover: beat,
   }
 }
 
@@ -32,6 +65,11 @@ pub fn Performance.waits_left(self) -> Int {
 
 pub fn Performance.is_over(self) -> Bool { @beat == @bassoon.size }
 
+pub fn Performance.is_counting_in(self) -> Bool { @beat < @opening }
+
+// Those that a retake skips are over from the start.
+pub fn Performance.beats_over(self) -> Int { max(@beat, @opening) }
+
 // For the beats to come, this is how they'll sound if the player waits no more.
 pub fn Performance.verdicts(self) -> List<Verdict> {
   claim result.size == @bassoon.size
@@ -41,10 +79,13 @@ pub fn Performance.verdicts(self) -> List<Verdict> {
 }
 
 pub fn Performance.can_wait(self) -> Bool {
-  // A wait is only refused if the clarinet is silent, or would then outlast the bassoon.
-  claim result == (@clarinet.order.get(@beat) is not none and @clarinet.order.size < @bassoon.size)
+  // A wait is only refused in a lead-in, or if the clarinet is silent or would outlast the bassoon.
+  claim result
+    == (@beat >= @takeover
+      and @clarinet.order.get(@beat) is not none
+      and @clarinet.order.size < @bassoon.size)
 
-  0 <= @beat < @clarinet.beats() and @waits_left() > 0
+  @takeover <= @beat < @clarinet.beats() and @waits_left() > 0
 }
 
 // The rule of a wait. The note at `beat` lasts one whole beat longer, what has been played stays as
@@ -60,14 +101,15 @@ spec fn has_waited_once(part: Part, was: Part, beat: Int) -> Bool {
 // Spends a wait on the note that's sounding, if there's such a note and a wait to spend.
 pub fn Performance.wait(edit self) {
   claim @bassoon == old @bassoon and @beat == old @beat and @clarinet.notes == old @clarinet.notes
+  claim @opening == old @opening and @takeover == old @takeover
   claim if old @can_wait() {
     @waits_left() == old @waits_left() - 1 and has_waited_once(@clarinet, old @clarinet, @beat)
   } else {
     identical(self, old self)
   }
 
-  // No wait changes the verdict on a beat that's over.
-  claim every beat in 0..@beat { @verdicts()[beat] == (old self).verdicts()[beat] }
+  // No wait changes the verdict on a beat that's over, or that a retake has kept.
+  claim every beat in 0..max(@beat, @takeover) { @verdicts()[beat] == (old self).verdicts()[beat] }
 
   if @can_wait() { @clarinet.linger(@beat) }
 }
@@ -95,6 +137,7 @@ pub fn Performance.verdicts_after_wait(self) -> List<Verdict>? {
 // Goes on to the next beat. While the button is held, a note that would end here lingers instead.
 pub fn Performance.advance(edit self, is_holding: Bool) {
   claim @bassoon == old @bassoon and @clarinet.notes == old @clarinet.notes
+  claim @opening == old @opening and @takeover == old @takeover
   claim @beat == min(old @beat + 1, @bassoon.size)
   claim if not is_holding { @clarinet == old @clarinet }
   claim if is_holding and old @can_wait() { @clarinet.is_wait(@beat) }
@@ -107,7 +150,9 @@ pub fn Performance.advance(edit self, is_holding: Bool) {
     @clarinet == old @clarinet
   }
 
-  claim every beat in 0..old @beat { @verdicts()[beat] == (old self).verdicts()[beat] }
+  claim every beat in 0..max(old @beat, @takeover) {
+    @verdicts()[beat] == (old self).verdicts()[beat]
+  }
 
   if @is_over() { return }
   if is_holding and not @clarinet.is_wait(@beat + 1) { @wait() }

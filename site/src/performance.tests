@@ -1,6 +1,9 @@
+import random
+import ./composer { compose }
 import ./harmony { is_peaceful }
 import ./restoring { restore }
-import ./samples { patient_quarrel, small_quarrel }
+import ./samples { patient_quarrel, performed, play_on, small_quarrel, waits_in }
+import ./scenes { scenes }
 
 test "any wait that sounds well makes peace, whether or not the duet had it" {
   chosen = each(0..4)
@@ -32,4 +35,38 @@ test "nothing is spent during the count-in, or after the clarinet has finished" 
   for _ in 0..3 { performance.advance(false) }
   performance.wait()
   expect performance.waits_left() == 2
+}
+
+test "a retake from the first beat is a fresh start" {
+  retake = restore(patient_quarrel()).retake(0, count_in: 3, lead_in: 4)
+  expect retake == Performance(patient_quarrel(), count_in: 3)
+}
+
+test "a retake in the middle of a long note keeps only the waits before its beat" {
+  retake = restore(patient_quarrel()).retake(1)
+  expect retake.clarinet.line() == [72, 72, 71, 72] and retake.waits_left() == 1
+}
+
+test "retake after retake ends as the same waits do from the top, whatever is pressed in a lead-in" (
+  seed: u32,
+) {
+  set_time_limit(120s)
+  var rng = random.new(seed)
+  quarrel = compose(scenes[rng.below(scenes.size)].recipe, 11)
+  beats = quarrel.bassoon.size
+  var performance = performed(quarrel, List.filled_by(quarrel.waits(), _ => rng.below(beats)))
+  for _ in 0..4 {
+    from = rng.below(performance.clarinet.beats())
+    kept = waits_in(performance.clarinet).filter(beat => beat < from)
+    performance = performance.retake(from, count_in: 3, lead_in: 4)
+    while performance.beat < from {
+      performance.wait()
+      performance.advance(true)
+      expect performance.waits_left() == quarrel.waits() - kept.size
+    }
+
+    added = List.filled_by(3, _ => from + rng.below(beats - from))
+    play_on(edit performance, added, beats)
+    expect performance.clarinet == performed(quarrel, kept + added).clarinet
+  }
 }

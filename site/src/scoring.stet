@@ -26,10 +26,10 @@ spec fn times(verdicts: [Verdict], kind: Verdict) -> Int {
 
 // A beat counts once it's over, since until then a wait could still decide whether it resolves.
 pub fn settled(performance: Performance) -> List<Verdict> {
-  claim result.size == max(performance.beat, 0)
+  claim result.size == max(performance.beat, performance.opening)
   claim every beat, verdict in result { verdict == performance.verdicts()[beat] }
 
-  performance.verdicts()[..max(performance.beat, 0)]
+  performance.verdicts()[..performance.beats_over()]
 }
 
 pub fn sour_beats(verdicts: [Verdict]) -> Int {

@@ -16,7 +16,8 @@ pub data Slip { goal: Goal, beat: Int, should_wait: Bool }
 // The slip that the player may be told of. Before the end, that's only one that lost peace, on a
 // beat that's over.
 pub fn slip_so_far(quarrel: Quarrel, performance: Performance) -> Slip? {
-  if find_slip(quarrel, performance, :peace) is some(slip) and slip.beat < performance.beat {
+  if find_slip(quarrel, performance, :peace) is some(slip)
+      and slip.beat < performance.beats_over() {
     return slip
   }
 
