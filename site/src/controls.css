@@ -49,6 +49,9 @@ button:has(> .label) { position: relative; }
 .label { display: none; position: absolute; top: 100%; margin-top: 0.4rem; font-size: 0.82rem; color: var(--ink); white-space: nowrap; }
 :focus-visible > .label { display: block; }
 
+.paused { display: flex; flex: 1; flex-wrap: wrap; align-items: center; justify-content: center; gap: 0.8rem 0.6rem; }
+.paused p { margin: 0; font-size: 0.92rem; color: var(--soft-ink); text-align: center; }
+
 @media (max-width: 820px) {
   .desk { grid-template-columns: 1fr 1fr; margin-top: 0.8rem; padding-bottom: 0.8rem; }
   .middle { grid-area: 1 / 1 / 2 / 3; }

@@ -37,7 +37,7 @@ pub view Controls() {
       match game.phase {
         :ready => <BigButton label="Start" note="Let them at it" on.click={game.start()}/>
         :playing => <WaitButton/>
-        :paused => <BigButton label="Resume" note="Paused" on.click={game.resume()}/>
+        :paused => <Paused/>
         :over | :replaying => <Review/>
       }
     </div>
@@ -68,6 +68,13 @@ view Waits() {
 
 view BigButton(label: Str, note: Str, ...button) {
   <button class="plain big" aria-label={label} autofocus ...>{label}<small>{note}</small></button>
+}
+
+view Paused() {
+  <div class="paused">
+    <BigButton label="Resume" note="Paused" aria-describedby="slip" on.click={game.resume()}/>
+    if game.told_slip is some(slip) { <p id="slip">{slip.advice()}</p> }
+  </div>
 }
 
 // Only a mouse shows a title, so the label appears below the button while the keyboard is on it.

@@ -9,6 +9,7 @@ import ./pulse { Pulse, Tempo }
 import ./scenes { Scene, scenes }
 import ./scoring { outcome }
 import ./settings { Pace }
+import ./slip { slip_so_far }
 import ./sounding { Sounding, sounding_at }
 import ./speaker { Speaker }
 
@@ -71,6 +72,13 @@ pub live is_reconciled = @performance.is_over() and is_peaceful(@performance.ver
 pub live is_stepping = @phase == :playing and settings.pace == :stepwise
 live is_sounding = @phase is :playing | :replaying
 pub live heard = if @is_sounding { sounding_at(@performance, @beat) } else { none }
+
+// The views only learn of a slip from here, so none of them can give it away during play.
+pub live told_slip = if @phase is :paused | :over | :replaying {
+  slip_so_far(@quarrel, @performance)
+} else {
+  none
+}
 
 live tempo = if @phase == :replaying {
   playback_tempo(@scene)

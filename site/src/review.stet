@@ -2,11 +2,12 @@
 import ./game
 import ./harmony { Verdict }
 import ./scenes { scenes }
-import ./scoring { Outcome, outcome }
+import ./scoring { outcome }
 
 pub view Review() {
   live verdicts = game.performance.verdicts()
   live ending = outcome(game.quarrel, @verdicts)
+  live advice = game.told_slip.map(slip => slip.advice()) else "Bravo!"
 
   // No button takes the focus here, or a late press of Space would skip the review.
   <div
@@ -18,7 +19,7 @@ pub view Review() {
     on.keydown.space={if event.target_is_self { event.prevent_default() }}
   >
     <h2 id="ending"><Stars count={@ending.stars}/><span>{@ending.title}</span></h2>
-    <p>"{tally(@verdicts)} {next_goal(@ending)}"</p>
+    <p>"{tally(@verdicts)} {@advice}"</p>
     <div class="choices">
       <button class.primary={not game.is_reconciled} on.click={game.start()}>"Try again"</button>
       if game.phase == :replaying {
@@ -52,11 +53,4 @@ fn tally(verdicts: [Verdict]) -> Text {
   if alone == 0 { return "{clashes} and {sighs}." }
 
   "{clashes}, {sighs} and {alone.with_noun("beat", "beats")} alone."
-}
-
-table next_goal(ending: Outcome) -> Str {
-  :feud  => "Try waiting just before a clash."
-  :truce => "Peace takes every wait, and no clashes."
-  :peace => "Find more sighs for the third star."
-  :bliss => "Bravo!"
 }

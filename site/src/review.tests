@@ -1,5 +1,5 @@
 import test_tabs { css, wait }
-import ./reading { Silence, drawn_verdicts, play_through, restored, rushed, text_of }
+import ./reading { Silence, drawn_verdicts, play_through, play_to, restored, rushed, text_of }
 import ./speaker { Speaker }
 
 with test_tabs, Speaker = Silence {}
@@ -12,17 +12,17 @@ fn reviewed(taps: [Int]) -> Text {
 
 test "just listening earns no star" {
   expect reviewed([])
-    == "0 | Still quarreling | 7 clashes, 0 sighs and 2 beats alone. Try waiting just before a clash. | 80"
+    == "0 | Still quarreling | 7 clashes, 0 sighs and 2 beats alone. Peace slipped away on beat 5. Wait there. | 80"
 }
 
 test "mending most of it is a truce" {
   expect reviewed([3, 12])
-    == "1 | An uneasy truce | 1 clash and 1 sigh. Peace takes every wait, and no clashes. | 175"
+    == "1 | An uneasy truce | 1 clash and 1 sigh. Peace slipped away on beat 11. Wait there. | 175"
 }
 
 test "waiting just before each clash makes peace, but misses the sighs" {
   expect reviewed([4, 10])
-    == "2 | Peace at last | 0 clashes and 0 sighs. Find more sighs for the third star. | 170"
+    == "2 | Peace at last | 0 clashes and 0 sighs. The third star slipped away on beat 4. Wait there. | 170"
 }
 
 test "the original duet earns three stars" {
@@ -39,4 +39,32 @@ test "Space changes nothing in the playback, which can be stopped, repeated or l
   expect drawn_verdicts(tab) == restored and text_of(tab, "#points") == "200"
   tab.click("Try again")
   expect drawn_verdicts(tab) == rushed and tab.is_visible("Starting in 3")
+}
+
+test "a wait too many is a slip too" {
+  expect reviewed([1]).contains("Peace slipped away on beat 2. Don't wait there.")
+}
+
+test "a pause tells of a slip once its beat is over, and playing on never does" {
+  tab = play_to(4)
+  tab.press("escape")
+  expect tab.is_visible("Resume") and not tab.has_text(css("main"), "slipped")
+  tab.click("Resume")
+  wait(1500ms)
+  expect not tab.has_text(css("main"), "slipped")
+  tab.press("escape")
+  expect text_of(tab, "#slip") == "Peace slipped away on beat 5. Wait there."
+  expect tab.is_focused("Resume")
+  tab.click("Resume")
+  expect not tab.has_text(css("main"), "slipped")
+  wait(13s)
+  expect tab.is_visible("Try again") and text_of(tab, "#points") == "80"
+}
+
+test "a pause keeps quiet about the third star" {
+  tab = play_to(4)
+  tab.press("space")
+  wait(3s)
+  tab.press("escape")
+  expect tab.is_visible("Resume") and not tab.has_text(css("main"), "slipped")
 }

@@ -13,6 +13,11 @@ pub table Goal | stars: Int | title: Str {
 // The choice on `beat` put the goal out of reach, and `should_wait` is the other choice.
 pub data Slip { goal: Goal, beat: Int, should_wait: Bool }
 
+pub fn Slip.advice(self) -> Text {
+  remedy = if @should_wait { "Wait there." } else { "Don't wait there." }
+  "{@goal.title} slipped away on beat {@beat + 1}. {remedy}"
+}
+
 // The slip that the player may be told of. Before the end, that's only one that lost peace, on a
 // beat that's over.
 pub fn slip_so_far(quarrel: Quarrel, performance: Performance) -> Slip? {
