@@ -1,7 +1,7 @@
 // The desk below the score: the waits that are left, the big button and the points.
 import icons { Icon }
 import ./game
-import ./review { Review }
+import ./review { Retake, Review }
 import ./scoring { points, settled }
 
 // These keys work wherever the focus is, so that a stray click can't take one away from the player.
@@ -73,7 +73,10 @@ view BigButton(label: Str, note: Str, ...button) {
 view Paused() {
   <div class="paused">
     <BigButton label="Resume" note="Paused" aria-describedby="slip" on.click={game.resume()}/>
-    if game.told_slip is some(slip) { <p id="slip">{slip.advice()}</p> }
+    if game.told_slip is some(slip) {
+      <p id="slip">{slip.advice()}</p>
+      <Retake from={slip.beat}/>
+    }
   </div>
 }
 
@@ -128,6 +131,8 @@ view WaitButton() {
 fn forecast() -> Text {
   now = game.performance.beat
   next = now + 1
+  if next < game.performance.opening { return "" }
+
   verdicts = game.performance.verdicts()
   coming = verdicts.get(next) else return ""
   waited = game.performance.verdicts_after_wait() else return "Beat {next + 1}: {coming.name}."
@@ -139,7 +144,17 @@ fn forecast() -> Text {
 
 fn advice() -> Text {
   performance = game.performance
-  if performance.beat < 0 { return "Starting in {-performance.beat}" }
+  if performance.is_counting_in() {
+    count = "Starting in {performance.opening - performance.beat}"
+    if performance.takeover == 0 { return count }
+
+    return "{count}, yours from beat {performance.takeover + 1}"
+  }
+
+  if performance.beat < performance.takeover {
+    return "You take over on beat {performance.takeover + 1}"
+  }
+
   if performance.waits_left() == 0 { return "No waits left" }
 
   if not performance.can_wait() { return "The clarinet has finished" }

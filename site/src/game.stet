@@ -21,6 +21,7 @@ pub type Grip = key(Text) | pointer(Int)
 // Everyone starts with the same tunes.
 const house_seed = 11
 const count_in: u8 = 3
+const lead_in: u8 = 4
 
 // With nothing to react to, a playback can go this many beats a minute faster.
 const playback_haste = 44
@@ -71,7 +72,12 @@ pub live is_rolling = @phase is :playing | :paused | :replaying
 pub live is_reconciled = @performance.is_over() and is_peaceful(@performance.verdicts())
 pub live is_stepping = @phase == :playing and settings.pace == :stepwise
 live is_sounding = @phase is :playing | :replaying
-pub live heard = if @is_sounding { sounding_at(@performance, @beat) } else { none }
+
+pub live heard = if @is_sounding and not @performance.is_counting_in() {
+  sounding_at(@performance, @beat)
+} else {
+  none
+}
 
 // The views only learn of a slip from here, so none of them can give it away during play.
 pub live told_slip = if @phase is :paused | :over | :replaying {
@@ -127,10 +133,16 @@ pub fn deal_new_tunes() {
 
 pub fn restore_usual_tunes() { change_tunes(house_seed) }
 
-pub fn start() {
+pub fn start() { retake(0) }
+
+pub fn retake(from: Int) {
   Speaker.hush()
-  @performance =
-    Performance(@quarrel, count_in: if settings.pace == :stepwise { 0 } else { count_in })
+  @performance = if settings.pace == :stepwise {
+    @performance.retake(from)
+  } else {
+    @performance.retake(from, count_in: count_in, lead_in: lead_in)
+  }
+
   resume()
 }
 

@@ -94,3 +94,20 @@ pub fn follow_cues(tab: BrowserTab) {
     tab.press("right")
   }
 }
+
+// Goes through this many beats, beat by beat, with a tap on each that `taps` names. Both count from
+// the beat that's sounding.
+pub fn step_on(tab: BrowserTab, beats: Int, taps: [Int]) {
+  for beat in 0..beats {
+    for _ in 0..taps.count(tap => tap == beat) { tab.press("space") }
+    tab.press("right")
+  }
+}
+
+// Plays a scene to its review, beat by beat, with a tap on each of these beats.
+pub fn step_through(taps: [Int], address: Str = "/") -> BrowserTab {
+  tab = step_to(0, address: address)
+  tab.set_frame_rate(10)
+  step_on(tab, tab.count(css(".beat")), taps)
+  tab
+}

@@ -21,7 +21,10 @@ pub view Review() {
     <h2 id="ending"><Stars count={@ending.stars}/><span>{@ending.title}</span></h2>
     <p>"{tally(@verdicts)} {@advice}"</p>
     <div class="choices">
-      <button class.primary={not game.is_reconciled} on.click={game.start()}>"Try again"</button>
+      if game.told_slip is some(slip) {
+        <Retake from={slip.beat} class.primary={not game.is_reconciled}/>
+      }
+      <button on.click={game.start()}>"Try again"</button>
       if game.phase == :replaying {
         <button on.click={game.pause()}>"Stop playback"</button>
       } else {
@@ -30,6 +33,10 @@ pub view Review() {
       if game.is_reconciled { <Onward/> }
     </div>
   </div>
+}
+
+pub view Retake(from: Int, ...button) {
+  <button on.click={game.retake(from)} ...>"Take it from beat {from + 1}"</button>
 }
 
 view Onward() {

@@ -12,7 +12,7 @@ import ./scoring { sigh_bonus, sour_beats }
 // `cues` says how many waits to suggest for each of the clarinet's notes.
 pub view Score(performance: Performance, beat: Int?, pulse: Pulse, cues: [Int], children: view()) {
   live beats = performance.bassoon.size
-  live sounding = beat else -1
+  live sounding = if performance.is_counting_in() { -1 } else { beat else -1 }
   live position = beat.map(whole => F64(whole) + pulse.fraction) else 0.0
   live is_rolling = beat is not none
   live outlook = if @is_rolling { performance.verdicts_after_wait() } else { none }
