@@ -21,6 +21,7 @@ view Page() {
     <Score
       key={game.quarrel}
       performance={game.performance}
+      meter={game.scene.recipe.meter}
       beat={if game.is_rolling { game.beat } else { none }}
       pulse={game.pulse}
       cues={@cues}

@@ -3,10 +3,10 @@ import random { Rng }
 import ./harmony { Pitch }
 import ./keys { Chord, Key }
 
-// There's one chord to a bar.
-pub table Meter | beats: Int {
-  march         | 2
-  waltz         | 3
+// There's one chord to a bar of `beats`. On the score, two bars of a march are written as one.
+pub table Meter | beats: Int | written_beats: Int {
+  march         | 2          | 4
+  waltz         | 3          | 3
 }
 
 // `chords` and `bassoon` each have an entry for every beat.

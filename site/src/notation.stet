@@ -5,6 +5,9 @@ import ./part { Part }
 pub const beat_width = 64
 pub const height = 380
 
+// A strip for the beats' numbers lies above the notes, where y is negative.
+pub const ruler_height = 28
+
 // A note, and the beats that it fills.
 pub data Span { pitch: Pitch, start: Int, beats: Int }
 

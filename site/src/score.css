@@ -31,7 +31,7 @@
 /* The sounding beat's mark rolls half a beat past the playhead, so the label leaves it room. */
 .playhead span {
   position: absolute;
-  inset: 87.5% calc(0.13 * var(--score-height)) 0 0;
+  inset: 88.4% calc(0.13 * var(--score-height)) 0 0;
   display: grid;
   place-content: center end;
   font-size: clamp(0.68rem, 1.5vw, 0.85rem);
@@ -40,7 +40,7 @@
   color: #d8d0ee;
 }
 
-.rolling .window { overflow: clip; background: linear-gradient(transparent 87.5%, #ffffff12 0); }
+.rolling .window { overflow: clip; background: linear-gradient(transparent 88.4%, #ffffff12 0); }
 
 text { font-size: 14px; font-weight: 700; text-anchor: middle; dominant-baseline: central; }
 
@@ -50,6 +50,9 @@ text { font-size: 14px; font-weight: 700; text-anchor: middle; dominant-baseline
 .sigh { color: var(--sigh); }
 .clash { color: var(--clash); }
 .alone { color: #a79cc4; }
+
+.bar path { stroke: #ffffff38; stroke-width: 1.5; }
+.bar text { fill: #c9c0e4; font-size: 17px; font-weight: 400; }
 
 .cue { fill: var(--paper); }
 .cue text { font: italic 700 17px var(--font-heading); }

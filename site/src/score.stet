@@ -1,8 +1,9 @@
 // The score: both lines, and how they get on at each beat.
+import ./ground { Meter }
 import ./harmony { Pitch, Verdict }
 import ./keys { note_name }
 import ./notation {
-  Span, Voice, bassoon_spans, beat_width, clarinet_spans, height, middle_of, zigzag,
+  Span, Voice, bassoon_spans, beat_width, clarinet_spans, height, middle_of, ruler_height, zigzag,
 }
 import ./performance { Performance }
 import ./pulse { Pulse }
@@ -10,7 +11,14 @@ import ./scoring { sigh_bonus, sour_beats }
 
 // With a `beat`, the score rolls past a playhead. Without one it lies still, to be read.
 // `cues` says how many waits to suggest for each of the clarinet's notes.
-pub view Score(performance: Performance, beat: Int?, pulse: Pulse, cues: [Int], children: view()) {
+pub view Score(
+  performance: Performance,
+  meter: Meter,
+  beat: Int?,
+  pulse: Pulse,
+  cues: [Int],
+  children: view(),
+) {
   live beats = performance.bassoon.size
   live sounding = if performance.is_counting_in() { -1 } else { beat else -1 }
   live position = beat.map(whole => F64(whole) + pulse.fraction) else 0.0
@@ -22,12 +30,13 @@ pub view Score(performance: Performance, beat: Int?, pulse: Pulse, cues: [Int], 
     // The key puts the scroll bar back at the start when the score begins to roll.
     <div class="window" key={@is_rolling}>
       <svg
-        viewBox="0 0 {@beats * beat_width} {height}"
+        viewBox="0 {-ruler_height} {@beats * beat_width} {ruler_height + height}"
         role="img"
         aria-label="The score, with {@sour.with_noun("sour beat", "sour beats")} out of {@beats}"
-        style.aspect-ratio="{@beats * beat_width} / {height}"
+        style.aspect-ratio="{@beats * beat_width} / {ruler_height + height}"
         style.translate="{-100.0 * @position / F64(@beats)}%"
       >
+        <Bars beats={@beats} meter={meter}/>
         <Lines performance={performance} sounding={@sounding}/>
         <Cues spans={clarinet_spans(performance.clarinet)} cues={cues}/>
         if @outlook is some(verdicts) {
@@ -42,6 +51,16 @@ pub view Score(performance: Performance, beat: Int?, pulse: Pulse, cues: [Int], 
     }
     children()
   </div>
+}
+
+view Bars(beats: Int, meter: Meter) {
+  for bar in 0..beats.ceil_div(meter.written_beats) {
+    first = bar * meter.written_beats
+    <g class="bar" transform="translate({first * beat_width} {-ruler_height})">
+      <path d="M 0 8 V {height - 20}"/>
+      <text x={middle_of(0)} y="17">{first + 1}</text>
+    </g>
+  }
 }
 
 view Lines(performance: Performance, sounding: Int) {

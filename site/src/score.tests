@@ -150,3 +150,18 @@ test "whatever changes the score on a phone, its first note is in sight" {
     expect 0.0 <= score_left(tab) < 390.0
   }
 }
+
+test "bars are in four for a march and three for a waltz, and each has its first beat's number" {
+  set_time_limit(120s)
+  (scene, length, bars) = each((1, 4, 5), (7, 3, 17))
+  tab = open_tab("/?scene={scene}")
+  firsts = List.filled_by(bars, bar => bar * length)
+  expect tab.texts(css(".bar text")) == firsts.map(beat => "{beat + 1}")
+  expect beats_on_screen(tab, ".bar text") == firsts
+
+  beats = tab.bounding_boxes(css(".beat"))
+  for bar, line in tab.bounding_boxes(css(".bar")) {
+    expect line.x < beats[firsts[bar]].x
+    if beats.get(firsts[bar] - 1) is some(before) { expect before.x + before.width < line.x }
+  }
+}
