@@ -12,6 +12,7 @@
   --harmony: #7fe3b4;
   --sigh: #ffd75e;
   --clash: #ff5d73;
+  --slip: #eba6ff;
   --radius: 12px;
   --font-heading: "Iowan Old Style", "Palatino Linotype", Palatino, Georgia, serif;
 }

@@ -25,6 +25,7 @@ view Page() {
       beat={if game.is_rolling { game.beat } else { none }}
       pulse={game.pulse}
       cues={@cues}
+      slip={game.told_slip?.beat}
     >
       if game.phase == :ready {
         <p class="premise">

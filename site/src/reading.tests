@@ -111,3 +111,9 @@ pub fn step_through(taps: [Int], address: Str = "/") -> BrowserTab {
   step_on(tab, tab.count(css(".beat")), taps)
   tab
 }
+
+// Whether all of this is within the part of the score that shows.
+pub fn is_in_view(tab: BrowserTab, selector: Str) -> Bool {
+  (box, window) = (tab.bounding_box(css(selector)), tab.bounding_box(css(".window")))
+  window.x <= box.x and box.x + box.width <= window.x + window.width
+}

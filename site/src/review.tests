@@ -54,9 +54,9 @@ test "a pause tells of a slip once its beat is over, and playing on never does" 
   expect not tab.has_text(css("main"), "slipped")
   tab.press("escape")
   expect text_of(tab, "#slip") == "Peace slipped away on beat 5. Wait there."
-  expect tab.is_focused("Resume")
+  expect tab.is_focused("Resume") and text_of(tab, ".window .slip") == "Slip 5"
   tab.click("Resume")
-  expect not tab.has_text(css("main"), "slipped")
+  expect not tab.has_text(css("main"), "slipped") and tab.count(css(".slip")) == 0
   wait(13s)
   expect tab.is_visible("Try again") and text_of(tab, "#points") == "80"
 }

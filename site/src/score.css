@@ -8,7 +8,8 @@
   user-select: none;
 }
 
-.window { overflow: auto hidden; scrollbar-color: #8d7fb0 transparent; }
+/* With this padding, a beat that's brought into view comes to the middle. */
+.window { overflow: auto hidden; scroll-padding-inline: calc(50% - 1.5rem); scrollbar-color: #8d7fb0 transparent; }
 
 .window > svg {
   display: block;
@@ -53,6 +54,14 @@ text { font-size: 14px; font-weight: 700; text-anchor: middle; dominant-baseline
 
 .bar path { stroke: #ffffff38; stroke-width: 1.5; }
 .bar text { fill: #c9c0e4; font-size: 17px; font-weight: 400; }
+
+.slip { color: var(--slip); }
+.from { color: var(--paper); }
+:is(.slip, .from) rect { fill: currentColor; }
+:is(.slip, .from) text { fill: var(--night); }
+.column { fill-opacity: 0.14; stroke: currentColor; stroke-width: 2; }
+.from .column { fill-opacity: 0.07; stroke-dasharray: 6 5; }
+.handover { fill: var(--paper); font: italic 700 19px var(--font-heading); }
 
 .cue { fill: var(--paper); }
 .cue text { font: italic 700 17px var(--font-heading); }

@@ -17,6 +17,7 @@ pub view Score(
   beat: Int?,
   pulse: Pulse,
   cues: [Int],
+  slip: Int?,
   children: view(),
 ) {
   live beats = performance.bassoon.size
@@ -26,9 +27,21 @@ pub view Score(
   live outlook = if @is_rolling { performance.verdicts_after_wait() } else { none }
   live sour = sour_beats(performance.verdicts())
 
+  // A retake's beat is marked until it has gone by.
+  live takeover: Int? = if performance.takeover > 0 and performance.beat <= performance.takeover {
+    performance.takeover
+  } else {
+    none
+  }
+
+  fn come_to_rest() {
+    if not @is_rolling and slip is some(place) { bring_into_view(place) }
+  }
+
   <div class="score" class.rolling={@is_rolling}>
-    // The key puts the scroll bar back at the start when the score begins to roll.
-    <div class="window" key={@is_rolling}>
+    // The key puts the scroll bar back at the start when the score begins to roll, or a review is
+    // left.
+    <div class="window" key={(@is_rolling, performance.is_over())} on.mount={come_to_rest()}>
       <svg
         viewBox="0 {-ruler_height} {@beats * beat_width} {ruler_height + height}"
         role="img"
@@ -37,6 +50,13 @@ pub view Score(
         style.translate="{-100.0 * @position / F64(@beats)}%"
       >
         <Bars beats={@beats} meter={meter}/>
+        if slip is some(place) { <Flag class="slip" beat={place} word="Slip"/> }
+        if @takeover is some(place) {
+          <Flag class="from" beat={place} word="From"/>
+          if performance.beat < place {
+            <text class="handover" x={middle_of(place)} y={height - 24}>"You take over here"</text>
+          }
+        }
         <Lines performance={performance} sounding={@sounding}/>
         <Cues spans={clarinet_spans(performance.clarinet)} cues={cues}/>
         if @outlook is some(verdicts) {
@@ -51,6 +71,17 @@ pub view Score(
     }
     children()
   </div>
+}
+
+fn bring_into_view(beat: Int) { Window.scroll_into_view("beat-{beat}") }
+
+// Singles out a beat.
+view Flag(beat: Int, word: Str, ...g) {
+  <g data-beat={beat} transform="translate({beat * beat_width} {-ruler_height})" ...>
+    <rect class="column" x="2" y="5" width={beat_width - 4} height={height - 17} rx="11"/>
+    <rect y="5" width={beat_width} height="24" rx="8"/>
+    <text x={middle_of(0)} y="17">"{word} {beat + 1}"</text>
+  </g>
 }
 
 view Bars(beats: Int, meter: Meter) {
@@ -68,6 +99,7 @@ view Lines(performance: Performance, sounding: Int) {
 
   for beat, verdict in performance.verdicts() key beat {
     <g
+      id="beat-{beat}"
       class="beat {verdict.name}"
       class.now={beat == sounding}
       data-beat={beat}

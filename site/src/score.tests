@@ -1,5 +1,5 @@
 import test_tabs { BoundingBox, BrowserTab, css, open_tab, wait }
-import ./reading { Silence, play_through, play_to, step_to, text_of }
+import ./reading { Silence, is_in_view, play_through, play_to, step_through, step_to, text_of }
 import ./speaker { Speaker }
 
 with test_tabs, Speaker = Silence {}
@@ -164,4 +164,22 @@ test "bars are in four for a march and three for a waltz, and each has its first
     expect line.x < beats[firsts[bar]].x
     if beats.get(firsts[bar] - 1) is some(before) { expect before.x + before.width < line.x }
   }
+}
+
+test "the score marks the slip, and comes to rest with it in view" {
+  set_time_limit(120s)
+  tab = step_through([7], address: "/?scene=7")
+  expect text_of(tab, ".window .slip") == "Slip 28"
+    and beats_on_screen(tab, ".window .slip") == [27]
+  expect is_in_view(tab, ".window .slip")
+
+  tab.resize(390, 800)
+  tab.click("Play it back")
+  wait(1s)
+  expect not is_in_view(tab, ".window .slip")
+  tab.click("Stop playback")
+  expect is_in_view(tab, ".window .slip")
+
+  tab.click(css(".scene:last-child"))
+  expect tab.count(css(".slip")) == 0 and is_in_view(tab, "#beat-0")
 }
