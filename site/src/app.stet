@@ -2,6 +2,7 @@ import ./controls { Controls }
 import ./game
 import ./options { Options }
 import ./program { Program, SceneTitle }
+import ./review { Picker }
 import ./score { Legend, Score }
 import ./speaker { Speaker, Synthesizer }
 import ./stage { Stage }
@@ -26,12 +27,15 @@ view Page() {
       pulse={game.pulse}
       cues={@cues}
       slip={game.told_slip?.beat}
+      picked={game.picked}
+      on.pick={game.pick(value)}
     >
       if game.phase == :ready {
         <p class="premise">
           "The clarinet is rushing. Hold it back at the right moments, and the clashes turn into harmony."
         </p>
       }
+      if game.performance.is_over() { <Picker/> }
     </Score>
     <Legend/>
     <Controls/>

@@ -51,6 +51,9 @@ pub live beat = if @phase == :replaying { @playback_beat } else { @performance.b
 pub var pulse = Pulse()
 var playback_beat = 0
 
+// A beat that the player has chosen in a review, to retake from.
+pub var picked: Int? = none
+
 var grips = Set<Grip>()
 
 live saved = storage.slot("progress", Progress {})
@@ -63,6 +66,10 @@ tested claim @performance.bassoon == @quarrel.bassoon
   and @performance.clarinet.notes == @quarrel.original.notes
 
 tested claim @performance.is_over() == (@phase is :over | :replaying)
+
+tested claim if @picked is some(from) {
+  @performance.is_over() and 0 <= from < @performance.clarinet.beats()
+}
 
 // Another seed can give the usual tunes too.
 pub live has_usual_tunes = @seed == house_seed or @quarrel == compose(@scene.recipe, house_seed)
@@ -85,6 +92,8 @@ pub live told_slip = if @phase is :paused | :over | :replaying {
 } else {
   none
 }
+
+pub live retake_beat: Int? = if @picked is none { @told_slip?.beat } else { @picked }
 
 live tempo = if @phase == :replaying {
   playback_tempo(@scene)
@@ -115,6 +124,7 @@ pub fn choose(index: Int) {
   Speaker.hush()
   @scene_index = index
   @performance = Performance(@quarrel)
+  @picked = none
   if not @has_set_cues { @shows_cues = is_learning() }
   enter(:ready)
   router.replace("?scene={index + 1}&tunes={@seed}")
@@ -135,8 +145,11 @@ pub fn restore_usual_tunes() { change_tunes(house_seed) }
 
 pub fn start() { retake(0) }
 
+pub fn pick(from: Int) { @picked = from }
+
 pub fn retake(from: Int) {
   Speaker.hush()
+  @picked = none
   @performance = if settings.pace == :stepwise {
     @performance.retake(from)
   } else {

@@ -61,6 +61,8 @@ text { font-size: 14px; font-weight: 700; text-anchor: middle; dominant-baseline
 :is(.slip, .from) text { fill: var(--night); }
 .column { fill-opacity: 0.14; stroke: currentColor; stroke-width: 2; }
 .from .column { fill-opacity: 0.07; stroke-dasharray: 6 5; }
+.pick { fill: transparent; cursor: pointer; }
+@media (hover: hover) { .pick:hover { fill: #ffffff12; } }
 .handover { fill: var(--paper); font: italic 700 19px var(--font-heading); }
 
 .cue { fill: var(--paper); }

@@ -18,6 +18,8 @@ pub view Score(
   pulse: Pulse,
   cues: [Int],
   slip: Int?,
+  picked: Int?,
+  on.pick: Int,
   children: view(),
 ) {
   live beats = performance.bassoon.size
@@ -35,7 +37,8 @@ pub view Score(
   }
 
   fn come_to_rest() {
-    if not @is_rolling and slip is some(place) { bring_into_view(place) }
+    if @is_rolling { return }
+    if (if slip is none { picked } else { slip }) is some(place) { bring_into_view(place) }
   }
 
   <div class="score" class.rolling={@is_rolling}>
@@ -51,6 +54,9 @@ pub view Score(
       >
         <Bars beats={@beats} meter={meter}/>
         if slip is some(place) { <Flag class="slip" beat={place} word="Slip"/> }
+        if picked is some(place) and picked != slip {
+          <Flag class="from" beat={place} word="From"/>
+        }
         if @takeover is some(place) {
           <Flag class="from" beat={place} word="From"/>
           if performance.beat < place {
@@ -61,6 +67,9 @@ pub view Score(
         <Cues spans={clarinet_spans(performance.clarinet)} cues={cues}/>
         if @outlook is some(verdicts) {
           <Outlook verdicts={verdicts} from={performance.beat}/>
+        }
+        if performance.is_over() and not @is_rolling {
+          <Picks beats={performance.clarinet.beats()} on.pick={on.pick(value)}/>
         }
       </svg>
     </div>
@@ -73,7 +82,7 @@ pub view Score(
   </div>
 }
 
-fn bring_into_view(beat: Int) { Window.scroll_into_view("beat-{beat}") }
+pub fn bring_into_view(beat: Int) { Window.scroll_into_view("beat-{beat}") }
 
 // Singles out a beat.
 view Flag(beat: Int, word: Str, ...g) {
@@ -82,6 +91,22 @@ view Flag(beat: Int, word: Str, ...g) {
     <rect y="5" width={beat_width} height="24" rx="8"/>
     <text x={middle_of(0)} y="17">"{word} {beat + 1}"</text>
   </g>
+}
+
+// These lie over the beats, to take a click. The keyboard has review.Picker.
+view Picks(beats: Int, on.pick: Int) {
+  for beat in 0..beats {
+    <rect
+      class="pick"
+      role="presentation"
+      data-beat={beat}
+      x={beat * beat_width}
+      y={-ruler_height}
+      width={beat_width}
+      height={ruler_height + height}
+      on.click={on.pick(beat)}
+    />
+  }
 }
 
 view Bars(beats: Int, meter: Meter) {
