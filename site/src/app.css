@@ -1,8 +1,8 @@
 main {
   /* The puppets and the score share the height that the header and the controls leave. */
-  --room: calc(100dvh - 19rem);
-  --score-height: clamp(215px, 0.64 * var(--room), 420px);
-  --puppet-height: clamp(115px, 0.36 * var(--room), 260px);
+  --room: calc(100dvh - 21rem);
+  --score-height: clamp(215px, 0.68 * var(--room), 450px);
+  --puppet-height: clamp(115px, 0.32 * var(--room), 260px);
   display: flex;
   flex-direction: column;
   min-height: 100dvh;
@@ -27,8 +27,8 @@ h1 { margin: 0; font-size: clamp(1.6rem, 4vw, 2.3rem); font-style: italic; lette
 
 @media (max-width: 600px) {
   main {
-    --room: calc(100dvh - 23rem);
-    --score-height: clamp(215px, 0.66 * var(--room), 290px);
-    --puppet-height: clamp(90px, 0.34 * var(--room), 170px);
+    --room: calc(100dvh - 27rem);
+    --score-height: clamp(215px, 0.72 * var(--room), 310px);
+    --puppet-height: clamp(90px, 0.28 * var(--room), 170px);
   }
 }

@@ -29,6 +29,11 @@ pub fn drawn_outlook(tab: BrowserTab) -> Text {
   read_letters(tab, (beat, name) => ".outlook [data-beat='{beat}'] .{name}")
 }
 
+// A letter for each place on the map.
+pub fn mapped_verdicts(tab: BrowserTab) -> Text {
+  read_letters(tab, (beat, name) => ".map [data-beat='{beat}'] .mark.{name}")
+}
+
 fn read_letters(tab: BrowserTab, selector: fn(Int, Str) -> Text) -> Text {
   var row = ""
   for beat in 0..tab.count(css(".beat")) {

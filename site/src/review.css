@@ -5,7 +5,7 @@ p { margin: 0; font-size: 0.92rem; color: var(--soft-ink); }
 
 .picker {
   position: absolute;
-  inset: auto 0 0.45rem;
+  inset: calc(var(--score-height) - 1.65rem) 0 auto;
   width: fit-content;
   margin-inline: auto;
   padding-inline: 0.6rem;

@@ -1,6 +1,7 @@
 .score {
-  --playhead: max(22%, 6rem);
-  position: relative;
+  --playhead: max(22cqw, 6rem);
+  --score-width: calc(var(--aspect) * var(--score-height));
+  container-type: inline-size;
   overflow: clip;
   border-radius: 22px;
   background: linear-gradient(#2b2142, var(--night));
@@ -8,11 +9,14 @@
   user-select: none;
 }
 
+.sheet { position: relative; }
+
 /* With this padding, a beat that's brought into view comes to the middle. */
 .window { overflow: auto hidden; scroll-padding-inline: calc(50% - 1.5rem); scrollbar-color: #8d7fb0 transparent; }
 
 .window > svg {
   display: block;
+  width: var(--score-width);
   height: var(--score-height);
   max-width: none;
   margin-inline: auto;

@@ -2,6 +2,7 @@
 import ./ground { Meter }
 import ./harmony { Pitch, Verdict }
 import ./keys { note_name }
+import ./minimap { Minimap }
 import ./notation {
   Span, Voice, bassoon_spans, beat_width, clarinet_spans, height, middle_of, ruler_height, zigzag,
 }
@@ -29,60 +30,87 @@ pub view Score(
   live outlook = if @is_rolling { performance.verdicts_after_wait() } else { none }
   live sour = sour_beats(performance.verdicts())
 
-  // A retake's beat is marked until it has gone by.
-  live takeover: Int? = if performance.takeover > 0 and performance.beat <= performance.takeover {
+  // A retake's beat is marked until it has gone by, and a pick is unless it's the slip.
+  live from: Int? = if performance.takeover > 0 and performance.beat <= performance.takeover {
     performance.takeover
+  } else if picked != slip {
+    picked
   } else {
     none
   }
 
+  var scrolled = 0.0
+
   fn come_to_rest() {
-    if @is_rolling { return }
-    if (if slip is none { picked } else { slip }) is some(place) { bring_into_view(place) }
+    @scrolled = 0.0
+    if (if slip is none { picked } else { slip }) is some(place) { visit(place) }
   }
 
-  <div class="score" class.rolling={@is_rolling}>
-    // The key puts the scroll bar back at the start when the score begins to roll, or a review is
-    // left.
-    <div class="window" key={(@is_rolling, performance.is_over())} on.mount={come_to_rest()}>
-      <svg
-        viewBox="0 {-ruler_height} {@beats * beat_width} {ruler_height + height}"
-        role="img"
-        aria-label="The score, with {@sour.with_noun("sour beat", "sour beats")} out of {@beats}"
-        style.aspect-ratio="{@beats * beat_width} / {ruler_height + height}"
-        style.translate="{-100.0 * @position / F64(@beats)}%"
+  fn visit(place: Int) {
+    if not @is_rolling { bring_into_view(place) }
+  }
+
+  <div
+    class="score"
+    class.rolling={@is_rolling}
+    style.--aspect={F64(@beats * beat_width) / F64(ruler_height + height)}
+  >
+    <div class="sheet">
+      // The key puts the scroll bar back at the start when the score begins to roll, or a review is
+      // left.
+      <div
+        class="window"
+        key={(@is_rolling, performance.is_over())}
+        on.mount={come_to_rest()}
+        on.scroll={@scrolled = event.left}
       >
-        <Bars beats={@beats} meter={meter}/>
-        if slip is some(place) { <Flag class="slip" beat={place} word="Slip"/> }
-        if picked is some(place) and picked != slip {
-          <Flag class="from" beat={place} word="From"/>
-        }
-        if @takeover is some(place) {
-          <Flag class="from" beat={place} word="From"/>
-          if performance.beat < place {
-            <text class="handover" x={middle_of(place)} y={height - 24}>"You take over here"</text>
+        <svg
+          viewBox="0 {-ruler_height} {@beats * beat_width} {ruler_height + height}"
+          role="img"
+          aria-label="The score, with {@sour.with_noun("sour beat", "sour beats")} out of {@beats}"
+          style.translate="{-100.0 * @position / F64(@beats)}%"
+        >
+          <Bars beats={@beats} meter={meter}/>
+          <Flags slip={slip} from={@from} is_lead_in={performance.beat < performance.takeover}/>
+          <Lines performance={performance} sounding={@sounding}/>
+          <Cues spans={clarinet_spans(performance.clarinet)} cues={cues}/>
+          if @outlook is some(verdicts) {
+            <Outlook verdicts={verdicts} from={performance.beat}/>
           }
-        }
-        <Lines performance={performance} sounding={@sounding}/>
-        <Cues spans={clarinet_spans(performance.clarinet)} cues={cues}/>
-        if @outlook is some(verdicts) {
-          <Outlook verdicts={verdicts} from={performance.beat}/>
-        }
-        if performance.is_over() and not @is_rolling {
-          <Picks beats={performance.clarinet.beats()} on.pick={on.pick(value)}/>
-        }
-      </svg>
-    </div>
-    if @is_rolling {
-      <div class="playhead">
-        if @outlook is not none { <span>"If you wait now"</span> }
+          if performance.is_over() and not @is_rolling {
+            <Picks beats={performance.clarinet.beats()} on.pick={on.pick(value)}/>
+          }
+        </svg>
       </div>
-    }
-    children()
+      if @is_rolling {
+        <div class="playhead">
+          if @outlook is not none { <span>"If you wait now"</span> }
+        </div>
+      }
+      children()
+    </div>
+    <Minimap
+      verdicts={performance.verdicts()}
+      slip={slip}
+      from={@from}
+      position={@position}
+      scrolled={@scrolled}
+      on.visit={visit(value)}
+    />
   </div>
 }
 
 pub fn bring_into_view(beat: Int) { Window.scroll_into_view("beat-{beat}") }
+
+view Flags(slip: Int?, from: Int?, is_lead_in: Bool) {
+  if slip is some(beat) { <Flag class="slip" beat={beat} word="Slip"/> }
+  if from is some(beat) {
+    <Flag class="from" beat={beat} word="From"/>
+    if is_lead_in {
+      <text class="handover" x={middle_of(beat)} y={height - 24}>"You take over here"</text>
+    }
+  }
+}
 
 // Singles out a beat.
 view Flag(beat: Int, word: Str, ...g) {
@@ -192,7 +220,7 @@ view Bond(verdict: Verdict, top: Int, bottom: Int) {
 }
 
 // Each verdict has a shape as well as a color.
-view Mark(verdict: Verdict) {
+pub view Mark(verdict: Verdict) {
   <g class="mark {verdict.name}">
     match verdict {
       :harmony => <circle r="5"/>
