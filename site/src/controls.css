@@ -52,11 +52,16 @@ button:has(> .label) { position: relative; }
 .paused { display: flex; flex: 1; flex-wrap: wrap; align-items: center; justify-content: center; gap: 0.8rem 0.6rem; }
 .paused p { margin: 0; font-size: 0.92rem; color: var(--soft-ink); text-align: center; }
 
+/* The desk is always as tall as a review, so that New tunes doesn't jump up when it ends one. */
 @media (max-width: 820px) {
-  .desk { grid-template-columns: 1fr 1fr; margin-top: 0.8rem; padding-bottom: 0.8rem; }
+  .desk { grid-template-columns: 1fr 1fr; align-content: start; min-height: 13rem; margin-top: 0.8rem; padding-bottom: 0.8rem; }
   .middle { grid-area: 1 / 1 / 2 / 3; }
   .big { height: 4.5rem; font-size: 1.5rem; }
   .tokens { flex-wrap: nowrap; gap: 1px; max-width: 42vw; }
   .tokens svg { width: 1.6rem; height: 1.6rem; min-width: 0; flex: 0 1 auto; }
   .figure strong { font-size: 1.6rem; }
+}
+
+@media (max-width: 600px) {
+  .desk { min-height: 16.5rem; }
 }

@@ -17,13 +17,17 @@ nav { display: flex; gap: 0.25rem; }
 .scene:hover { background: #2b214214; }
 .scene[aria-current="true"] { background: var(--ink); color: var(--paper); }
 
-.tunes { display: flex; }
+.tunes { display: flex; touch-action: manipulation; }
+.usual { width: 7.5rem; }
 
-/* Where there's room, Usual tunes is balanced by as much space on the left. New tunes then stays under
-   the mouse for another click. */
-@media (min-width: 920px) {
-  .usual { width: 8rem; }
-  :global(footer):has(.usual) { padding-left: 8rem; }
+/* New tunes has to stay under a finger or the mouse for another go. So Usual tunes has its place kept
+   for it, or where there's room, is balanced by as much space on the left. */
+@media (width < 920px) {
+  .tunes:not(:has(.usual)) { padding-right: 7.5rem; }
+}
+
+@media (width >= 920px) {
+  :global(footer):has(.usual) { padding-left: 7.5rem; }
 }
 
 p { margin: 0; font-size: 0.95rem; color: var(--soft-ink); }

@@ -141,7 +141,7 @@ view Bars(beats: Int, meter: Meter) {
   for bar in 0..beats.ceil_div(meter.written_beats) {
     first = bar * meter.written_beats
     <g class="bar" transform="translate({first * beat_width} {-ruler_height})">
-      <path d="M 0 8 V {height - 20}"/>
+      <path d="M 0 8 V {height - 32}"/>
       <text x={middle_of(0)} y="17">{first + 1}</text>
     </g>
   }
