@@ -15,7 +15,8 @@ pub view Help() {
   if @is_open {
     <dialog.Dialog aria-label="The rules" on.close={@is_open = false}>
       <div class="stack">
-        <h2>"How to make peace"</h2>
+        // If the button took the focus, a phone would open the rules at their end.
+        <h2 tabindex="-1" autofocus style.outline="none">"How to make peace"</h2>
         <p>
           "Each quarrel was a pleasant duet, until the clarinet stopped waiting its turn. You have just enough waits to put it back."
         </p>
@@ -34,6 +35,14 @@ pub view Help() {
         <p>
           <b>"Stars."</b>
           " Clashes, and beats where the bassoon is left alone, are sour. Halve those for one star. Spend every wait and leave no clashes for two. Match the original duet’s points as well for three."
+        </p>
+        <p>
+          <b>"The slip"</b>
+          " is the first beat on which waiting, or not waiting, left no way to peace. With two stars, it’s the first that left no way to three. It can come long before a clash. The review shows it, and so does a pause once peace is lost."
+        </p>
+        <p>
+          <b>"A retake"</b>
+          " takes it from the slip. It keeps your earlier waits, gives back the rest, and counts like any other try. Except in Beat by beat, up to four beats play before yours. To pick another beat in a review, click it on the resting score, or Tab to the line below the notes and use ← and →."
         </p>
         <button class="primary" on.click={@is_open = false}>"Got it"</button>
       </div>

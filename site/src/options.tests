@@ -1,4 +1,4 @@
-import test_tabs { open_tab, wait }
+import test_tabs { css, open_tab, wait }
 import ./reading { Silence, play_to, text_of }
 import ./speaker { Speaker }
 
@@ -53,4 +53,13 @@ test "reading the rules pauses the music" {
   expect tab.is_visible("How to make peace")
   tab.click("Got it")
   expect tab.is_visible("Resume") and text_of(tab, "#points") == "10"
+}
+
+test "the rules explain slips and retakes, and open at their top on a phone" {
+  set_time_limit(120s)
+  tab = open_tab("/")
+  tab.resize(390, 660)
+  tab.click("How to play")
+  expect text_of(tab, "dialog b").ends_with("The slip | A retake")
+  expect tab.bounding_box(css("dialog h2")).y > tab.bounding_box(css("dialog")).y
 }
