@@ -27,7 +27,7 @@ h1 { margin: 0; font-size: clamp(1.6rem, 4vw, 2.3rem); font-style: italic; lette
 
 @media (max-width: 600px) {
   main {
-    --room: calc(100dvh - 27rem);
+    --room: calc(100dvh - 28rem);
     --score-height: clamp(215px, 0.72 * var(--room), 310px);
     --puppet-height: clamp(90px, 0.28 * var(--room), 170px);
   }
