@@ -39,7 +39,7 @@ pub fn Performance.retake(self, beat: Int, count_in: u8 = 0, lead_in: u8 = 0) ->
   claim result.beat == result.opening - count_in
 
   // The waits on earlier beats are kept, and the rest are given back.
-  claim every other: Int {
+  claim every other in 0..@bassoon.size {
     result.clarinet.is_wait(other + 1) == (other < beat and @clarinet.is_wait(other + 1))
   }
 
