@@ -40,7 +40,9 @@ spec fn are_last_rows(quarrel: Quarrel, rows: [List<Int?>], first: Int) -> Bool 
     and (every at in 0..=last { rows[at].size == notes + 1 })
     and (every at in 0..=last {
       every note in 0..=notes {
-        if rows[at][note] is some(best) { 0 <= best <= 25 * (last - at) }
+        if rows[at][note] is some(best) {
+          0 <= best <= 25 * (last - at) and notes - note <= last - at
+        }
       }
     })
     and (every note in 0..=notes {

@@ -67,6 +67,8 @@ proof fn best_choices_earn_it(
 pub fn best_way(quarrel: Quarrel, rows: [List<Int?>], part: Part, from: Int) -> Part {
   proved require are_prospects(quarrel, rows) and is_part_in(quarrel, part)
   proved require 0 <= from < part.order.size and rows[from][part.order[from]] is not none
+  claim never panics
+  claim terminates
   claim is_part_in(quarrel, result) and from < result.order.size
   claim every earlier in 0..=from { result.order[earlier] == part.order[earlier] }
   spec verdicts = judge(quarrel.bassoon, result.line())
@@ -75,9 +77,13 @@ pub fn best_way(quarrel: Quarrel, rows: [List<Int?>], part: Part, from: Int) -> 
 
   var way = part.rushed_from(from)
   for beat in from..quarrel.bassoon.size {
-    invariant way.notes == part.notes and from < way.order.size
+    invariant is_part_in(quarrel, way) and from < way.order.size
     invariant every earlier in 0..=from { way.order[earlier] == part.order[earlier] }
-    invariant every later in beat + 1..way.order.size { not way.is_wait(later) }
+    invariant way.order.size == beat + way.notes.size - note_at(way, beat)
+    invariant every later in beat..way.order.size {
+      way.order[later] == note_at(way, beat) + later - beat
+    }
+
     invariant rows[beat][note_at(way, beat)] is not none
     invariant every done in from..beat {
       is_best_on(quarrel, rows, done, note_at(way, done), note_at(way, done + 1))
