@@ -158,3 +158,17 @@ pub fn Performance.advance(edit self, is_holding: Bool) {
   if is_holding and not @clarinet.is_wait(@beat + 1) { @wait() }
   @beat += 1
 }
+
+// It's only the waits that are judged, so a retake earns what the same waits do from the top.
+pub proof fn same_waits_same_verdicts(one: Performance, other: Performance) {
+  require one.bassoon == other.bassoon and one.clarinet.notes == other.clarinet.notes
+  require every beat in 0..=one.bassoon.size {
+    one.clarinet.is_wait(beat) == other.clarinet.is_wait(beat)
+  }
+
+  claim one.verdicts() == other.verdicts()
+
+  prove every beat in 0..=one.bassoon.size {
+    one.clarinet.order.get(beat) == other.clarinet.order.get(beat)
+  }
+}
