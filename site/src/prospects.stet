@@ -2,7 +2,7 @@
 import ./harmony { Verdict, judge, verdict_at }
 import ./part { Part }
 import ./quarrel { Quarrel }
-import ./scoring { points, points_for }
+import ./scoring { points_for }
 
 part proofs/prospects
 

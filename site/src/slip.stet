@@ -106,5 +106,7 @@ fn find_slip(quarrel: Quarrel, performance: Performance, goal: Goal) -> Slip? {
     }
   }
 
+  // The loop always returns.
+  prove false by { prove is_way_on(quarrel, part, 0, goal, quarrel.original) }
   panic("the original duet reaches either goal from the first beat")
 }

@@ -85,6 +85,5 @@ proof fn best_way_reaches(
   claim is_way_on(quarrel, played, beat, goal, way)
 
   same_notes_same_verdicts(quarrel, played, way, beat)
-  prove is_peaceful(verdicts)
   prove points(verdicts) == points(past) + verdicts[beat..].sum(points_for)
 }
