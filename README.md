@@ -44,7 +44,7 @@ are waits on beats 4 and 5.
 
 - **The slip** is the first beat on which waiting, or not waiting, left no way to any peace. With two stars,
   it's the first that left no way to three. Three stars have none. The review tells it, and the score marks
-  it and comes to rest with it in view.
+  it and comes to rest with it in view, even after another beat was picked.
 - A pause tells of a slip too, if it lost peace and its beat is over. In a lead-in, those are the beats
   before the one that's sounding, or is first to sound. Nothing tells of a slip while you play.
 - **Take it from beat 11** begins a retake, which keeps your waits on earlier beats and gives back the rest.
@@ -75,7 +75,7 @@ page calls them or uses their answers.
 | Proved | Where, in site/src | Only tested |
 |-|-|-|
 | The clarinet's part has all its notes, in their original order, and ends no later than the bassoon's. | part, performance | That the page goes through each beat of it. |
-| A wait, from a tap or a held button, adds exactly one whole beat to the note that's sounding. What has been played stays as it was, as do the verdicts on beats that are over, and the rest comes one beat later. A wait is refused just when none is left or the clarinet is silent. | performance | That keys, clicks and touches become those taps and holds. |
+| A wait, from a tap or a held button, adds exactly one whole beat to the note that's sounding. What has been played stays as it was, as do the verdicts on beats that are over, and the rest comes one beat later. A wait is refused just when none is left, the clarinet is silent, or a retake hasn't reached its beat. | performance | That keys, clicks and touches become those taps and holds. |
 | The preview has just the verdicts that a wait would bring, and there's one whenever the player can wait. | performance | That the row shows each one that a wait would change, under its own beat, and what the forecast says. |
 | Harmony is judged from the two notes that sound together. Counted in semitones, unisons, thirds, fifths, sixths and octaves are harmony, and nothing else is. | harmony | |
 | The notes that are chosen to sound on a beat are the two parts' own for that beat, with the score's verdict. A tie never swallows a new note. | sounding | That they reach the synthesizer, and come out at those pitches. |
@@ -84,14 +84,20 @@ page calls them or uses their answers.
 | Recording one quarrel's stars keeps its best, and changes no other's. | progress | That they're recorded for the quarrel that was played, and saved, even with two tabs. |
 | Every quarrel has a clash, and comes from a duet in which each clash resolves and the two finish together. No such duet is refused. | quarrel | That the composer finds one. |
 | The player's own moves can restore that duet exactly, with the waits that are given. That earns three stars, and never waiting earns none. | restoring | That the cues stand over the notes to wait on. |
+| The slip is never wrong. From the earlier waits, some placing of the rest that does as it says reaches its goal, and none that does as the player did. | slip, prospects and proofs/ | Its wording, and its marks on the score and the map. |
+| A finished performance has a slip unless it has three stars, and with two it's about the third. An unfinished one has a slip just when the beats that are over have lost peace. | slip | That it's told in a review and a pause, and never during play. |
+| A retake keeps the waits, notes and verdicts before its beat, and gives back the other waits. No later press changes those verdicts. Two performances with the same waits have the same verdicts, from which the points and stars come. | performance | That the button retakes the beat that it names, the lead-in's length and sound, and which beats can be picked. |
 | However long a frame takes, it passes at most a third of a beat, in any quarrel, at any pace and in the playback. At ten frames a second or more, the pulse keeps time. | pulse, and the tempos in game | That the page gives the pulse each frame, and moves on one beat when it says to. |
 
 These are only tested too.
 
 - That the same note is lit, heard and held. Outside a playback, the playhead's beat is the performance's
   own. game.tests plays the page beside a plain model, through taps, holds, pauses, steps and restarts.
-- That the performance is of the quarrel that's showing, and is reviewed only once it's over. These are the
-  `tested claim`s in game.stet, which the page tests check after each event.
+- That the performance is of the quarrel that's showing, and is reviewed only once it's over, and that a
+  pick lasts no longer than its review. These are the `tested claim`s in game.stet, which the page tests
+  check after each event.
+- The bars, the map's verdicts and its frame, that the score and the buttons fit at 1280 by 800 and 390 by
+  800, and that New tunes stays still on a phone.
 - That each quarrel keeps its tunes, that the address names them, and that Show cues stays as it's set.
   choosing.tests plays the page beside a model of a whole visit. program.tests pins five addresses' tunes.
 - That the tunes keep to their ranges and end at home.
@@ -99,8 +105,8 @@ These are only tested too.
   and checks each instrument's pitches and ties, the ticks, a sigh's bell and the silences, and that it
   doesn't clip. It also steps through at an uneven pace, and checks each beat's pitches.
   site/test/silence.py stops the music in each way while a bell rings, and checks that only the echo is
-  left. Their clock is simulated, so they wouldn't hear a real device's delay or dropouts. No test judges
-  the timbre, or can say whether a tune is beautiful.
+  left. site/test/retake.py listens to a lead-in. Their clock is simulated, so they wouldn't hear a real
+  device's delay or dropouts. No test judges the timbre, or can say whether a tune is beautiful.
 
 These are checked at run time, for each duet that the composer writes: that it has a sigh and enough
 clashes, and in the first three quarrels, that it can be settled just by waiting before each sour beat. The
@@ -108,13 +114,16 @@ composer tries again if not, and would panic after 1,000 failures in a row.
 
 ## The code
 
-- **Rules:** harmony, part, quarrel, performance, scoring, restoring, sounding, pulse and progress.
+- **Rules:** harmony, part, quarrel, performance, scoring, restoring, slip with prospects, sounding, pulse and
+  progress. The lemmas about slips are in proofs/.
 - **Composing:** keys, ground (the bassoon), melody (the clarinet), composer and scenes.
 - **State:** game and settings.
 - **Sound:** speaker and reeds.
-- **Views:** app, program, stage, puppets, score with notation, controls, review, options and help.
+- **Views:** app, program, stage, puppets, score with notation and minimap, controls, review, options and
+  help.
 
-The page uses Stet's look, icons and dialog. It leaves out widgets/shortcuts, which hears a key's press but
-not its release; widgets/tabs, whose arrow keys would change the quarrel in the middle of a
-performance; and widgets/tooltips, which takes Escape for itself while a tip shows, so the music wouldn't
+The page uses Stet's look, icons, dialog and list_keys. It leaves out widgets/shortcuts, which hears a key's
+press but not its release; widgets/tabs, whose arrow keys would change the quarrel in the middle of a
+performance; extra/zoomable, which opens on the whole picture and has no map, where the score only scrolls
+sideways; and widgets/tooltips, which takes Escape for itself while a tip shows, so the music wouldn't
 pause. An icon button shows its own label while the keyboard is on it.
