@@ -37,7 +37,7 @@ spec fn are_last_rows(quarrel: Quarrel, rows: [List<Int?>], first: Int) -> Bool 
   last = quarrel.bassoon.size - first
   0 <= first <= quarrel.bassoon.size
     and rows.size == last + 1
-    and (every at in 0..=last { rows[at].size == notes + 1 })
+    and (every at in 0..=last { rows[at].size == notes + 1 <= Size.max_items() })
     and (every at in 0..=last {
       every note in 0..=notes {
         if rows[at][note] is some(best) {
