@@ -13,6 +13,14 @@ experimental, and has only been tried in Chromium.
     stet prove             # proves the claims
     stet release           # writes the site to site/dist
 
+## An open question
+
+**Should a wait that has already been heard be taken back?** The ticket asks for a plain undo of the last
+wait, with the music carrying straight on. But once a wait's extra beat has begun, the clarinet could only
+catch up by skipping a note or cutting that beat short, and beats would be judged by notes that never
+sounded together. SPEC.md rules out all three, so such a wait stays, and only a retake mends it. To undo it
+too, the playhead would have to move back.
+
 ## How to play
 
 - **Hold Space, or the big button,** and the clarinet lingers on its note. A tap is one beat. Escape
@@ -37,10 +45,22 @@ experimental, and has only been tried in Chromium.
 - The pace **Beat by beat** has no clock, and → goes on to the next beat. There a screen reader hears the
   next beat's verdict, with and without a wait, and the sounding beat's too if a wait would change it.
 
-### Slips and retakes
+### Taking back a wait
 
 Beats are counted from 1. A wait is on the beat whose note it carries into the next, so two taps on beat 4
 are waits on beats 4 and 5.
+
+- During play, **Backspace** or **Take back a wait** takes back the latest wait, one for each press, however
+  long it's kept down. The music carries straight on, and so does a hold, which waits as the beat ends.
+- **A wait can be taken back until its beat is over.** So after two taps on beat 4, both can be on beat 4,
+  the second on beat 5, and neither on beat 6. A wait that a hold spends as a beat ends is heard at once,
+  and stays. So do those that a retake kept, even in its lead-in.
+- With none that can be taken back, the button is dimmed. Outside play there's no button, and Backspace
+  does nothing.
+- A wait that's taken back leaves no trace, and can be spent again. The waits in the score and the waits
+  left always add up to the quarrel's.
+
+### Slips and retakes
 
 - **The slip** is the first beat on which waiting, or not waiting, left no way to any peace. With two stars,
   it's the first that left no way to three. Three stars have none. The review tells it, and the score marks
