@@ -50,6 +50,13 @@ pub fn Part.linger(edit self, beat: Int) {
   @order.insert(beat + 1, @order[beat])
 }
 
+// Holds the note that's sounding at `beat` for one beat less.
+pub fn Part.shorten(edit self, beat: Int) {
+  require @is_wait(beat + 1)
+
+  _ = @order.remove(beat + 1)
+}
+
 // The same part as far as `beat`, with no waits from there on.
 pub fn Part.rushed_from(self, beat: Int) -> Part {
   require 0 <= beat < @order.size

@@ -1,4 +1,5 @@
-// One go at a quarrel. Only two things can happen in it: a beat passes, or the player waits.
+// One go at a quarrel. Only three things can happen in it: a beat passes, the player waits, or they
+// take a wait back.
 import ./harmony { Pitch, Verdict, judge, verdict_at }
 import ./part { Part }
 import ./quarrel { Quarrel }
@@ -112,6 +113,18 @@ pub fn Performance.wait(edit self) {
   claim every beat in 0..max(@beat, @takeover) { @verdicts()[beat] == (old self).verdicts()[beat] }
 
   if @can_wait() { @clarinet.linger(@beat) }
+}
+
+// A wait stays once its extra beat has begun, since the clarinet would have to skip a note, or part
+// of a beat, to catch up. So does one that a retake has kept.
+pub fn Performance.can_take_back(self) -> Bool {
+  @beat >= @takeover and @clarinet.is_wait(@beat + 1)
+}
+
+// Takes back the latest wait, if it can be. All that are still to be heard are on the sounding
+// note.
+pub fn Performance.take_back(edit self) {
+  if @can_take_back() { @clarinet.shorten(@beat) }
 }
 
 // How the beats would sound after one more wait, or none if the player can't wait now.

@@ -4,6 +4,7 @@ import ./harmony { is_peaceful }
 import ./restoring { restore }
 import ./samples { patient_quarrel, performed, play_on, small_quarrel, waits_in }
 import ./scenes { scenes }
+import ./slip { slip_so_far }
 
 test "any wait that sounds well makes peace, whether or not the duet had it" {
   chosen = each(0..4)
@@ -69,4 +70,58 @@ test "retake after retake ends as the same waits do from the top, whatever is pr
     play_on(edit performance, added, beats)
     expect performance.clarinet == performed(quarrel, kept + added).clarinet
   }
+}
+
+test "waits are taken back latest first, until their beat is over" {
+  var performance = Performance(patient_quarrel())
+  for _ in 0..2 { performance.wait() }
+  beat = each(0..=5)
+  play_on(edit performance, [], beat)
+
+  performance.take_back()
+  expect waits_in(performance.clarinet) == if beat <= 1 { [0] } else { [0, 1] }
+  performance.take_back()
+  expect performance.waits_left() == max(2 - beat, 0)
+}
+
+test "a wait that a retake kept isn't taken back, in the count-in, the lead-in or afterward" {
+  var performance = restore(patient_quarrel()).retake(1, count_in: 3, lead_in: 4)
+  while not performance.is_over() {
+    performance.take_back()
+    expect waits_in(performance.clarinet) == [0]
+    performance.advance(false)
+  }
+}
+
+test "whatever is taken back, it ends as the other waits do alone, and as it was heard" (
+  seed: u32,
+) {
+  set_time_limit(120s)
+  var rng = random.new(seed)
+  quarrel = compose(scenes[rng.below(scenes.size)].recipe, 11)
+  var performance = Performance(quarrel), waits = List<Int>(), heard = List<Int>()
+  while not performance.is_over() {
+    now = performance.beat
+    if performance.clarinet.order.get(now) is some(note) { heard.push(note) }
+    while rng.chance(0.5) {
+      if rng.chance(0.4) {
+        performance.wait()
+        if waits.size < quarrel.waits() and now < quarrel.original.notes.size + waits.size {
+          waits.push(max(now, (waits.last() else -1) + 1))
+        }
+      } else {
+        performance.take_back()
+        if waits.last() is some(latest) and latest >= now { _ = waits.pop() }
+      }
+
+      expect waits_in(performance.clarinet) == waits
+      expect waits.size + performance.waits_left() == quarrel.waits()
+    }
+
+    performance.advance(false)
+  }
+
+  plain = performed(quarrel, waits)
+  expect performance == plain and performance.clarinet.order == heard
+  expect slip_so_far(quarrel, performance) == slip_so_far(quarrel, plain)
 }
