@@ -15,6 +15,7 @@ pub fn key_down(event: KeyEvent) {
       event.prevent_default()
       game.step()
     }
+    "Backspace" if game.phase == :playing => take_back_key(event)
     "Escape" => game.pause()
     else => {}
   }
@@ -28,6 +29,11 @@ pub fn key_up(event: KeyEvent) {
 fn grip_key(event: KeyEvent) {
   event.prevent_default()
   if not event.repeat { game.press(:key(event.key)) }
+}
+
+fn take_back_key(event: KeyEvent) {
+  event.prevent_default()
+  if not event.repeat { game.take_back() }
 }
 
 pub view Controls() {

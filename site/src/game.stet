@@ -197,6 +197,10 @@ pub fn press(grip: Grip) {
 
 pub fn release(grip: Grip) { @grips.swap_remove(grip) }
 
+pub fn take_back() {
+  if @phase == :playing { @performance.take_back() }
+}
+
 pub fn step() {
   if not @is_stepping { return }
   @pulse = Pulse()

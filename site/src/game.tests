@@ -5,7 +5,7 @@ import ./reading { Silence, play_to, text_of }
 
 with test_tabs, Speaker = Silence {}
 
-type Move = tap | hold | let_go | pause_and_resume | step_by_hand | start_over
+type Move = tap | hold | let_go | pause_and_resume | step_by_hand | start_over | take_back | bounce
 
 // The first scene, as README.md describes the game. A "-" in `clarinet` is a wait.
 type Model {
@@ -22,6 +22,13 @@ fn Model.wait(edit self) {
   if @waits == 0 or @clarinet.get(@beat) is none { return }
   @waits -= 1
   @clarinet.insert(@beat + 1, "-")
+}
+
+fn Model.take_back(edit self) {
+  latest = @clarinet.find_last_where(name => name == "-") else return
+  if latest <= @beat { return }
+  @waits += 1
+  _ = @clarinet.remove(latest)
 }
 
 fn Model.pass_beat(edit self) {
@@ -87,6 +94,11 @@ fn make_move(tab: BrowserTab, edit model: Model, move: Move) {
       model = Model {}
       wait(500ms)
     }
+    :take_back => {
+      tab.press("backspace")
+      model.take_back()
+    }
+    :bounce => for part in [Move.tap, :tap, :take_back] { make_move(tab, edit model, part) }
   }
 
   expect_agreement(tab, model)
@@ -154,6 +166,7 @@ test "each of the game's keys does its job, and no other, whichever control has 
   model.pass_beat()
   expect_agreement(tab, model)
   make_move(tab, edit model, :tap)
+  make_move(tab, edit model, :take_back)
   tab.press("escape")
   expect tab.is_visible("Resume") and options(tab) == before
 }

@@ -6,6 +6,7 @@
 //   bassoon   C E G B A - E G A - E  G  F  A  G  G  C
 import test_tabs { BrowserTab, css, open_tab, wait }
 import ./harmony { Verdict }
+import ./keys { note_name }
 import ./sounding { Sounding }
 import ./speaker { Speaker }
 
@@ -49,6 +50,16 @@ pub fn drawn_notes(tab: BrowserTab, voice: Str) -> Text {
 }
 
 pub fn text_of(tab: BrowserTab, selector: Str) -> Text { tab.texts(css(selector)).join(" | ") }
+
+// What the clarinet has played, after the first `skipped` beats that were heard.
+pub fn clarinet_since(skipped: Int) -> Text {
+  tones = Speaker.play.calls[skipped..].filter_map(call => call.args.sounding.clarinet)
+  tones.map(tone => if tone.is_tied { "-" } else { note_name(tone.pitch) }).join(" ")
+}
+
+pub fn figures(tab: BrowserTab) -> Text { text_of(tab, "#waits, #points") }
+
+pub fn stars(tab: BrowserTab) -> Int { tab.count(css(".review .won")) }
 
 // Starts the first scene, which has a beat a second, and plays to the middle of `beat`.
 pub fn play_to(beat: Int) -> BrowserTab {

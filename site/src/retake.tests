@@ -1,22 +1,12 @@
 // Retakes, on the page. The helpers count beats from 0, and the page counts them from 1.
-import test_tabs { BrowserTab, css, wait }
-import ./keys { note_name }
+import test_tabs { css, wait }
 import ./reading {
-  Silence, drawn_verdicts, play_through, play_to, restored, rushed, step_on, step_through, text_of,
+  Silence, clarinet_since, drawn_verdicts, figures, play_through, play_to, restored, rushed, stars,
+  step_on, step_through, text_of,
 }
 import ./speaker { Speaker }
 
 with test_tabs, Speaker = Silence {}
-
-// What the clarinet has played, after the first `skipped` beats that were heard.
-fn clarinet_since(skipped: Int) -> Text {
-  tones = Speaker.play.calls[skipped..].filter_map(call => call.args.sounding.clarinet)
-  tones.map(tone => if tone.is_tied { "-" } else { note_name(tone.pitch) }).join(" ")
-}
-
-fn figures(tab: BrowserTab) -> Text { text_of(tab, "#waits, #points") }
-
-fn stars(tab: BrowserTab) -> Int { tab.count(css(".review .won")) }
 
 test "two retakes lead from one star to three" {
   set_time_limit(120s)

@@ -1,0 +1,165 @@
+// Taking back a wait, on the page. The helpers count beats from 0, and the page counts them from 1.
+import test_tabs { BrowserTab, css, open_tab, wait }
+import ./reading {
+  Silence, clarinet_since, drawn_outlook, drawn_verdicts, figures, mapped_verdicts, play_to, rushed,
+  stars, step_on, step_through, step_to, text_of,
+}
+import ./speaker { Speaker }
+
+with test_tabs, Speaker = Silence {}
+
+fn waits_left(tab: BrowserTab) -> Text { text_of(tab, "#waits") }
+
+// All that the score, the map, the preview and a screen reader tell of the waits.
+fn telling(tab: BrowserTab) -> (Text, Text, Text, Text?, Text) {
+  (
+    drawn_verdicts(tab),
+    mapped_verdicts(tab),
+    drawn_outlook(tab),
+    tab.attribute(css(".window > svg"), "aria-label"),
+    tab.screen(),
+  )
+}
+
+test "Backspace mends a tap that bounced, and everything follows at once" {
+  set_time_limit(120s)
+  tab = step_to(3)
+  tab.press("space")
+  after_one_tap = telling(tab)
+  tab.press("space")
+  expect waits_left(tab) == "0 waits left" and drawn_verdicts(tab)[4..7] == "xxx"
+  expect tab.count(css(".outlook")) == 0 and text_of(tab, "#forecast") == "Beat 5: clash."
+
+  tab.press("backspace")
+  expect waits_left(tab) == "1 wait left" and tab.count(css(".beat.now[data-beat='3']")) == 1
+  expect text_of(tab, ".clarinet .now text") == "G" and tab.count(css(".clarinet .now circle")) == 1
+  expect drawn_verdicts(tab)[4..5] == "s" and tab.is_visible("If you wait now")
+  expect text_of(tab, "#forecast") == "Beat 5: sigh, or clash if you wait."
+  expect telling(tab) == after_one_tap
+
+  step_on(tab, 14, [6])
+  expect text_of(tab, "#points") == "200" and stars(tab) == 3
+}
+
+test "the music carries straight on, and ends as if there had been no wait" {
+  set_time_limit(120s)
+  tab = play_to(1)
+  hushes = Speaker.hush.calls.size
+  tab.press("space")
+  wait(200ms)
+  playhead = tab.attribute(css(".window > svg"), "style")
+  tab.press("backspace")
+  expect waits_left(tab) == "2 waits left"
+  expect tab.attribute(css(".window > svg"), "style") == playhead
+  wait(200ms)
+  expect clarinet_since(0) == "E C"
+  wait(300ms)
+  expect clarinet_since(0) == "E C D"
+  expect Speaker.hush.calls.size == hushes and Speaker.tick.calls.size == 3
+
+  wait(16s)
+  expect text_of(tab, "#points") == "80" and drawn_verdicts(tab) == rushed
+  expect tab.has_text(css(".review"), "Peace slipped away on beat 5. Wait there.")
+}
+
+test "taking back the wait that spoiled the sounding sigh restores it, and its bell" {
+  tab = step_to(3)
+  step_on(tab, 1, [0])
+  tab.press("space")
+  expect drawn_verdicts(tab)[4..5] == "x"
+  tab.press("backspace")
+  expect drawn_verdicts(tab)[4..5] == "s"
+  tab.press("right")
+  expect clarinet_since(0) == "E C D G - F" and figures(tab) == "1 wait left | 65"
+  expect Speaker.play.calls.find_where(call => call.args.sounding.resolves_sigh) == 5
+}
+
+test "each press takes back one wait, however long it's kept down, and no tap that spent nothing" {
+  set_time_limit(120s)
+  tab = step_to(2, address: "/?scene=3")
+  for _ in 0..5 { tab.press("space") }
+  tab.key_down("backspace")
+  for _ in 0..3 { tab.key_repeat("backspace") }
+  tab.key_up("backspace")
+  expect waits_left(tab) == "1 wait left"
+  tab.press("backspace")
+  expect waits_left(tab) == "2 waits left"
+  step_on(tab, tab.count(css(".beat")) - 2, [7, 13])
+  expect text_of(tab, "#points") == "265" and stars(tab) == 3
+}
+
+test "a hold goes on, and waits as the beat ends" {
+  tab = step_to(3)
+  tab.key_down("space")
+  expect waits_left(tab) == "1 wait left"
+  tab.press("backspace")
+  tab.key_repeat("space")
+  expect waits_left(tab) == "2 waits left" and tab.count(css(".held")) == 1
+  tab.press("right")
+  expect clarinet_since(0) == "E C D G -" and waits_left(tab) == "1 wait left"
+}
+
+test "Backspace does nothing in a pause, and works again after Resume" {
+  tab = step_to(3)
+  tab.press("space")
+  tab.press("escape")
+  tab.press("backspace")
+  expect waits_left(tab) == "1 wait left"
+  tab.click("Resume")
+  tab.press("backspace")
+  expect waits_left(tab) == "2 waits left" and tab.count(css(".beat.now[data-beat='3']")) == 1
+}
+
+test "in a retake, a wait is taken back and spent again, and the review is left as it is" {
+  set_time_limit(120s)
+  tab = step_through([3])
+  tab.click("Take it from beat 11")
+  for (key, left) in [("space", 0), ("backspace", 1), ("backspace", 1), ("space", 0)] {
+    tab.press(key)
+    expect waits_left(tab) == "{left.with_noun("wait", "waits")} left"
+  }
+
+  step_on(tab, 7, [])
+  if each(false, true) { tab.click("Stop playback") }
+  expect text_of(tab, "#points") == "185" and stars(tab) == 2
+  before = telling(tab)
+  tab.press("backspace")
+  expect telling(tab) == before
+}
+
+test "Backspace does nothing before Start, or with no wait to take back" {
+  tab = open_tab("/")
+  if each(false, true) { tab.click("Start") }
+  before = telling(tab)
+  tab.press("backspace")
+  expect telling(tab) == before
+}
+
+test "a wait that has begun to be heard stays, so the clarinet skips no note" {
+  set_time_limit(120s)
+  tab = step_to(3)
+  beats = each(1, 2, 13)
+  step_on(tab, beats, [0])
+  before = telling(tab)
+  tab.press("backspace")
+  expect telling(tab) == before
+  step_on(tab, 14 - beats, [])
+  expect clarinet_since(0) == "E C D G - F G E C A G A C D B C"
+  expect figures(tab) == "1 wait left | 145"
+}
+
+test "a lead-in plays the waits that were kept, whatever Backspace does" {
+  set_time_limit(120s)
+  tab = step_through([3, 3])
+  tab.type("Pace", "Normal")
+  tab.click("Take it from beat 5")
+  for _ in 0..8 {
+    wait(500ms)
+    tab.press("backspace")
+    expect waits_left(tab) == "1 wait left"
+    wait(500ms)
+  }
+
+  wait(500ms)
+  expect clarinet_since(17) == "E C D G - F"
+}
