@@ -1,4 +1,5 @@
 .desk {
+  position: relative;
   display: grid;
   grid-template-columns: 1fr minmax(0, 34rem) 1fr;
   align-items: center;
@@ -45,6 +46,22 @@
 .next { flex: none; width: 3.4rem; height: 3.4rem; border-radius: 50%; touch-action: manipulation; }
 .idle { background: #dfe3e8; }
 
+/* It takes no room of its own, so nothing moves when it comes or goes. */
+.take-back {
+  position: absolute;
+  grid-area: 1 / 3 / 2 / 4;
+  top: calc(50% + 2.6rem);
+  justify-self: center;
+  border: 1.5px solid var(--ink);
+  background: var(--clarinet);
+  color: var(--ink);
+  white-space: nowrap;
+  user-select: none;
+  touch-action: none;
+}
+
+.take-back[aria-disabled="true"] { background: none; }
+
 button:has(> .label) { position: relative; }
 .label { display: none; position: absolute; top: 100%; margin-top: 0.4rem; font-size: 0.82rem; color: var(--ink); white-space: nowrap; }
 :focus-visible > .label { display: block; }
@@ -56,6 +73,7 @@ button:has(> .label) { position: relative; }
 @media (max-width: 820px) {
   .desk { grid-template-columns: 1fr 1fr; align-content: start; min-height: 13rem; margin-top: 0.8rem; padding-bottom: 0.8rem; }
   .middle { grid-area: 1 / 1 / 2 / 3; }
+  .take-back { grid-area: 2 / 1 / 3 / 3; top: calc(100% + 0.6rem); height: 2.75rem; padding-inline: 1.2rem; }
   .big { height: 4.5rem; font-size: 1.5rem; }
   .tokens { flex-wrap: nowrap; gap: 1px; max-width: 42vw; }
   .tokens svg { width: 1.6rem; height: 1.6rem; min-width: 0; flex: 0 1 auto; }

@@ -47,6 +47,7 @@ pub view Controls() {
         :over | :replaying => <Review/>
       }
     </div>
+    if game.phase == :playing { <TakeBack/> }
     <div class="figure">
       <strong id="points">{points(settled(game.performance))}</strong>
       <span id="par">"points · {points(game.quarrel.original_verdicts())} to match"</span>
@@ -130,6 +131,21 @@ view WaitButton() {
       <Icon name={icons.pause}/>
     </IconButton>
   }
+}
+
+// It acts on the press, since a finger sends no click while another holds the big button. It's
+// never `disabled`, which would take the focus from it.
+view TakeBack() {
+  <button
+    class="small take-back"
+    title="Take back a wait (Backspace)"
+    aria-disabled={not game.performance.can_take_back()}
+    on.pointerdown={if event.button == 0 { game.take_back() }}
+    on.keydown.enter={take_back_key(event)}
+    on.click={if event.click_count == 0 { game.take_back() }}
+  >
+    "Take back a wait"
+  </button>
 }
 
 // What the score shows of the next beat, for someone who can't see it. The sounding beat comes

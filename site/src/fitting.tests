@@ -40,6 +40,23 @@ test "the score, its map and every button of the desk fit on the first screen" {
   expect not tab.overflows_horizontally(css("html"))
 }
 
+test "the button that takes back a wait is on the first screen, and covers nothing" {
+  set_time_limit(120s)
+  tab = open_tab("/?scene=7")
+  width = each(390, 700, 850, 1280)
+  tab.resize(width, 800)
+  tab.click("Start")
+  button = tab.bounding_box("Take back a wait")
+  (right, bottom) = (button.x + button.width, button.y + button.height)
+  expect right <= F64(width) and bottom - tab.bounding_box(css("main")).y <= 800.0
+  for box in tab.bounding_boxes(css(".middle button, .figure, footer > *")) {
+    expect box.y + box.height <= button.y
+      or bottom <= box.y
+      or box.x + box.width <= button.x
+      or right <= box.x
+  }
+}
+
 test "on a phone, New tunes stays still when it's tapped, whatever was on the desk" {
   set_time_limit(120s)
   tab = open_at(Desk.all[each(0..5)], each(320, 390))

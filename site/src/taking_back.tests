@@ -1,5 +1,5 @@
 // Taking back a wait, on the page. The helpers count beats from 0, and the page counts them from 1.
-import test_tabs { BrowserTab, css, open_tab, wait }
+import test_tabs { BrowserTab, css, open_blank_tab, open_tab, wait }
 import ./reading {
   Silence, clarinet_since, drawn_outlook, drawn_verdicts, figures, mapped_verdicts, play_to, rushed,
   stars, step_on, step_through, step_to, text_of,
@@ -7,6 +7,8 @@ import ./reading {
 import ./speaker { Speaker }
 
 with test_tabs, Speaker = Silence {}
+
+const button = "Take back a wait"
 
 fn waits_left(tab: BrowserTab) -> Text { text_of(tab, "#waits") }
 
@@ -162,4 +164,98 @@ test "a lead-in plays the waits that were kept, whatever Backspace does" {
 
   wait(500ms)
   expect clarinet_since(17) == "E C D G - F"
+}
+
+// The first scene, on its first beat.
+fn open_touch_screen(width: Int) -> BrowserTab {
+  tab = open_blank_tab()
+  tab.add_touch_screen()
+  tab.resize(width, 800)
+  tab.visit("/")
+  tab.set_frame_rate(10)
+  tab.type("Pace", "Beat by beat")
+  tab.tap("Start")
+  tab
+}
+
+test "the button is lit while there's a wait to take back, and the big one stays where it is" {
+  set_time_limit(120s)
+  tab = open_touch_screen(each(390, 1280))
+  tab.set_reduced_motion(true)
+  place = tab.bounding_box("Hold to wait")
+  for _ in 0..3 {
+    expect tab.is_disabled(button)
+    tab.tap("Next beat")
+  }
+
+  // The big button dips under a finger, and Chromium keeps it so for a moment of real time.
+  tab.tap("Hold to wait")
+  while tab.count(css(".wait:active")) > 0 {}
+  expect tab.is_enabled(button) and tab.bounding_box("Hold to wait") == place
+  tab.tap(button)
+  expect tab.is_disabled(button) and tab.bounding_box("Hold to wait") == place
+  expect waits_left(tab) == "2 waits left"
+}
+
+test "a second finger takes back a wait while the first holds the big button" {
+  set_time_limit(120s)
+  tab = open_touch_screen(390)
+  tab.finger_down("Hold to wait", 100.0, 30.0)
+  expect waits_left(tab) == "1 wait left"
+  tab.finger_down(button, 40.0, 15.0, finger: 2)
+  tab.finger_up(finger: 2)
+  expect waits_left(tab) == "2 waits left"
+  tab.press("right")
+  expect clarinet_since(0) == "E -" and waits_left(tab) == "1 wait left"
+}
+
+test "one click, tap or long Enter on the button takes back one wait, and a right click none" {
+  set_time_limit(120s)
+  tab = step_to(3)
+  for _ in 0..2 { tab.press("space") }
+  tab.right_click(button)
+  match each(0..3) {
+    0 => tab.click(button)
+    1 => tab.tap(button)
+    else => {
+      tab.focus(button)
+      tab.key_down("enter")
+      tab.key_repeat("enter")
+      tab.key_up("enter")
+    }
+  }
+
+  expect waits_left(tab) == "1 wait left"
+}
+
+test "two quick taps on the button take back two waits" {
+  set_time_limit(120s)
+  tab = step_to(3)
+  for _ in 0..2 { tab.press("space") }
+  tab.double_click(button)
+  expect waits_left(tab) == "2 waits left"
+}
+
+test "the button keeps the focus as it's dimmed, and Space still waits there" {
+  tab = step_to(3)
+  tab.press("space")
+  tab.press_in(button, "enter")
+  expect tab.is_disabled(button) and tab.is_focused(button)
+  tab.press("space")
+  expect waits_left(tab) == "1 wait left"
+}
+
+test "the button is dimmed once the wait is heard, and is only there during play" {
+  set_time_limit(120s)
+  expect not open_tab("/").is_visible(button)
+  tab = step_to(3)
+  step_on(tab, 1, [0])
+  expect tab.is_visible(button) and tab.is_disabled(button)
+  tab.press("escape")
+  expect not tab.is_visible(button)
+  tab.click("Resume")
+  step_on(tab, 13, [5])
+  expect tab.is_visible("Stop playback") and not tab.is_visible(button)
+  tab.click("Stop playback")
+  expect not tab.is_visible(button)
 }
