@@ -25,6 +25,10 @@ pub view Help() {
           " and the clarinet lingers on its note while the bassoon carries on. A tap is one beat. All of its later notes shift, and the row along the bottom of the score shows how they’d fit."
         </p>
         <p>
+          <b>"Backspace, or “Take back a wait”,"</b>
+          " gives back your last wait at no cost, so long as the extra beat that it added hasn’t begun."
+        </p>
+        <p>
           <b>"Harmony"</b>
           " is a third, a fifth, a sixth or an octave between the two notes, and earns {harmony_points} points a beat. Anything else is a clash."
         </p>

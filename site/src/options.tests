@@ -63,3 +63,10 @@ test "the rules explain slips and retakes, and open at their top on a phone" {
   expect text_of(tab, "dialog b").ends_with("The slip | A retake")
   expect tab.bounding_box(css("dialog h2")).y > tab.bounding_box(css("dialog")).y
 }
+
+test "the rules say how to take back a wait, and until when" {
+  tab = open_tab("/")
+  tab.click("How to play")
+  expect tab.has_text(css("dialog"), "Backspace, or “Take back a wait”, gives back your last wait")
+  expect tab.has_text(css("dialog"), "the extra beat that it added hasn’t begun")
+}
