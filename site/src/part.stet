@@ -53,6 +53,11 @@ pub fn Part.linger(edit self, beat: Int) {
 // Holds the note that's sounding at `beat` for one beat less.
 pub fn Part.shorten(edit self, beat: Int) {
   require @is_wait(beat + 1)
+  claim @notes == old @notes and @order.size == old @order.size - 1
+
+  // What has been played stays as it was, and the rest comes exactly one beat sooner.
+  claim every earlier in 0..=beat { @order[earlier] == (old @order)[earlier] }
+  claim every later in beat..@order.size { @order[later] == (old @order)[later + 1] }
 
   _ = @order.remove(beat + 1)
 }

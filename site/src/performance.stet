@@ -17,6 +17,12 @@ pub type Performance {
   claim @clarinet.order.size <= @bassoon.size
   claim @beat <= @bassoon.size
   claim 0 <= @opening <= @takeover < @clarinet.order.size
+  // The player's waits that are still to be heard are all on the note that's sounding.
+  claim every later in max(@beat, @takeover) + 1..@clarinet.order.size {
+    if @clarinet.is_wait(later) {
+      @beat >= @takeover and (every between in @beat + 1..later { @clarinet.is_wait(between) })
+    }
+  }
 
 pub fn Performance.new(quarrel: Quarrel, count_in: u8 = 0) -> Performance {
   claim result.bassoon == quarrel.bassoon and result.clarinet.notes == quarrel.original.notes
@@ -118,12 +124,40 @@ pub fn Performance.wait(edit self) {
 // A wait stays once its extra beat has begun, since the clarinet would have to skip a note, or part
 // of a beat, to catch up. So does one that a retake has kept.
 pub fn Performance.can_take_back(self) -> Bool {
+  // It's only refused if every wait has begun to be heard, or was kept.
+  claim result == (any on in max(@beat, @takeover)..@bassoon.size { @clarinet.is_wait(on + 1) })
+
   @beat >= @takeover and @clarinet.is_wait(@beat + 1)
 }
 
-// Takes back the latest wait, if it can be. All that are still to be heard are on the sounding
-// note.
+// `part` has just those of the waits in `was` that a later one follows.
+spec fn lacks_latest_wait(part: Part, was: Part) -> Bool {
+  every beat: Int {
+    part.is_wait(beat)
+      == (was.is_wait(beat) and (any later in beat + 1..was.order.size { was.is_wait(later) }))
+  }
+}
+
+// Takes back the latest wait, if it can be.
 pub fn Performance.take_back(edit self) {
+  claim identical(self, Performance { ..old self, clarinet: @clarinet })
+  claim if old @can_take_back() {
+    @waits_left() == old @waits_left() + 1
+      and has_waited_once(old @clarinet, @clarinet, @beat)
+      and lacks_latest_wait(@clarinet, old @clarinet)
+      and @can_wait()
+  } else {
+    identical(self, old self)
+  }
+
+  // The notes that have been heard, the one that's sounding and those that a retake has kept all
+  // stay. So the clarinet skips none, and each beat is judged by the notes that sounded on it.
+  claim every beat in 0..=max(@beat, @takeover) {
+    @clarinet.order.get(beat) == (old @clarinet).order.get(beat)
+  }
+
+  claim every beat in 0..max(@beat, @takeover) { @verdicts()[beat] == (old self).verdicts()[beat] }
+
   if @can_take_back() { @clarinet.shorten(@beat) }
 }
 
@@ -179,9 +213,48 @@ pub proof fn same_waits_same_verdicts(one: Performance, other: Performance) {
     one.clarinet.is_wait(beat) == other.clarinet.is_wait(beat)
   }
 
-  claim one.verdicts() == other.verdicts()
+  claim one.clarinet == other.clarinet and one.verdicts() == other.verdicts()
 
   prove every beat in 0..=one.bassoon.size {
     one.clarinet.order.get(beat) == other.clarinet.order.get(beat)
   }
+}
+
+// A wait that's taken back leaves no trace. All is as if the player had come this far with just
+// their other waits, so the verdicts, points, stars and slip are the same too.
+pub proof fn taking_back_leaves_no_trace(before: Performance, plain: Performance) {
+  require before.can_take_back() and lacks_latest_wait(plain.clarinet, before.clarinet)
+  require plain.bassoon == before.bassoon and plain.clarinet.notes == before.clarinet.notes
+  require (plain.beat, plain.opening, plain.takeover)
+    == (before.beat, before.opening, before.takeover)
+  claim taken_back(before) == plain
+
+  proof same_waits_same_verdicts(taken_back(before), plain)
+}
+
+spec fn taken_back(performance: Performance) -> Performance {
+  var after = performance
+  after.take_back()
+  after
+}
+
+// The waits in the score and the waits left add up to the number that the quarrel gives.
+pub proof fn waits_add_up(quarrel: Quarrel, performance: Performance) {
+  require performance.bassoon == quarrel.bassoon
+    and performance.clarinet.notes == quarrel.original.notes
+  claim waits_before(performance.clarinet, performance.clarinet.beats()) + performance.waits_left()
+    == quarrel.waits()
+
+  each_beat_is_a_note_or_a_wait(performance.clarinet, performance.clarinet.beats())
+}
+
+spec fn waits_before(part: Part, end: Int) -> Int {
+  range_list(0, end).count(beat => part.is_wait(beat))
+}
+
+proof fn each_beat_is_a_note_or_a_wait(part: Part, end: Int) {
+  require 0 < end <= part.order.size
+  claim part.order[end - 1] + 1 + waits_before(part, end) == end
+
+  if end > 1 { each_beat_is_a_note_or_a_wait(part, end - 1) }
 }
