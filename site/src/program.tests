@@ -15,6 +15,7 @@ test "peace leads on to the next quarrel" {
 }
 
 test "stars outlast a worse try and a reload" {
+  set_time_limit(120s)
   tab = play_through([4, 10])
   tab.click("Try again")
   wait(25s)

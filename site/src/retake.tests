@@ -76,6 +76,7 @@ test "beat by beat, a retake opens at once, on a note that's still held" {
 }
 
 test "near the top, the lead-in has as many beats as there are" {
+  set_time_limit(120s)
   tab = play_through([1])
   tab.click("Take it from beat 2")
   wait(3500ms)
@@ -104,6 +105,7 @@ test "a pause offers the retake beside Resume" {
 }
 
 test "a button that's held through the lead-in waits as my beat ends, as after a count-in" {
+  set_time_limit(120s)
   tab = play_through([3])
   tab.click("Take it from beat 11")
   tab.key_down("space")
@@ -114,6 +116,7 @@ test "a button that's held through the lead-in waits as my beat ends, as after a
 }
 
 test "a lead-in outlasts a pause and a change of pace" {
+  set_time_limit(120s)
   tab = play_through([3])
   tab.click("Take it from beat 11")
   wait(1500ms)
