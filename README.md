@@ -52,9 +52,9 @@ are waits on beats 4 and 5.
 
 - During play, **Backspace** or **Take back a wait** takes back the latest wait, one for each press, however
   long it's kept down. The music carries straight on, and so does a hold, which waits as the beat ends.
-- **A wait can be taken back until its beat is over.** So after two taps on beat 4, both can be on beat 4,
-  the second on beat 5, and neither on beat 6. A wait that a hold spends as a beat ends is heard at once,
-  and stays. So do those that a retake kept, even in its lead-in.
+- **A wait can be taken back until its beat is over.** After two taps on beat 4, you can take back both
+  during beat 4, only the second during beat 5, and neither after that. A wait that a hold spends as a beat
+  ends is heard at once, and stays. So do those that a retake kept, even in its lead-in.
 - With none that can be taken back, the button is dimmed. Outside play there's no button, and Backspace
   does nothing.
 - A wait that's taken back leaves no trace, and can be spent again. The waits in the score and the waits
@@ -96,6 +96,8 @@ page calls them or uses their answers.
 |-|-|-|
 | The clarinet's part has all its notes, in their original order, and ends no later than the bassoon's. | part, performance | That the page goes through each beat of it. |
 | A wait, from a tap or a held button, adds exactly one whole beat to the note that's sounding. What has been played stays as it was, as do the verdicts on beats that are over, and the rest comes one beat later. A wait is refused just when none is left, the clarinet is silent, or a retake hasn't reached its beat. | performance | That keys, clicks and touches become those taps and holds. |
+| Taking back a wait removes the latest and no other. Its note is one beat shorter, the rest comes one beat sooner, and the wait can be spent again at once. The beat, the notes that have begun and the verdicts on beats that are over stay as they were. It's refused just when each wait has begun to be heard, or was kept by a retake. | performance | That Backspace and the button do it once for each press, and only during play. That the sound and a hold carry on, and when the button is dimmed. |
+| A wait that's taken back leaves no trace: the performance is the very one that the other waits give alone, and the verdicts, points, stars and slip come from that. The waits in the clarinet's part and the waits left add up to the quarrel's. | performance | That the score, the map, the preview, the forecast and the count of waits show it. |
 | The preview has just the verdicts that a wait would bring, and there's one whenever the player can wait. | performance | That the row shows each one that a wait would change, under its own beat, and what the forecast says. |
 | Harmony is judged from the two notes that sound together. Counted in semitones, unisons, thirds, fifths, sixths and octaves are harmony, and nothing else is. | harmony | |
 | The notes that are chosen to sound on a beat are the two parts' own for that beat, with the score's verdict. A tie never swallows a new note. | sounding | That they reach the synthesizer, and come out at those pitches. |
@@ -112,18 +114,20 @@ page calls them or uses their answers.
 These are only tested too.
 
 - That the same note is lit, heard and held. Outside a playback, the playhead's beat is the performance's
-  own. game.tests plays the page beside a plain model, through taps, holds, pauses, steps and restarts.
+  own. game.tests plays the page beside a plain model, through taps, holds, waits taken back, pauses,
+  steps and restarts.
 - That the performance is of the quarrel that's showing, and is reviewed only once it's over, and that a
   pick lasts no longer than its review. These are the `tested claim`s in game.stet, which the page tests
   check after each event.
 - The bars, the map's verdicts and its frame, that the score and the buttons fit at 1280 by 800 and 390 by
-  800, and that New tunes stays still on a phone.
+  800, that New tunes stays still on a phone, and that the big button does as Take back a wait is lit.
 - That each quarrel keeps its tunes, that the address names them, and that Show cues stays as it's set.
   choosing.tests plays the page beside a model of a whole visit. program.tests pins five addresses' tunes.
 - That the tunes keep to their ranges and end at home.
 - The sound. site/test/listen.py plays the first quarrel on the built page, renders its output in Chromium,
   and checks each instrument's pitches and ties, the ticks, a sigh's bell and the silences, and that it
-  doesn't clip. It also steps through at an uneven pace, and checks each beat's pitches.
+  doesn't clip. It also steps through at an uneven pace, and checks each beat's pitches, and that waits
+  that were taken back make no difference to the sound.
   site/test/silence.py stops the music in each way while a bell rings, and checks that only the echo is
   left. site/test/retake.py listens to a lead-in. Their clock is simulated, so they wouldn't hear a real
   device's delay or dropouts. No test judges the timbre, or can say whether a tune is beautiful.
@@ -145,5 +149,6 @@ composer tries again if not, and would panic after 1,000 failures in a row.
 The page uses Stet's look, icons, dialog and list_keys. It leaves out widgets/shortcuts, which hears a key's
 press but not its release; widgets/tabs, whose arrow keys would change the quarrel in the middle of a
 performance; extra/zoomable, which opens on the whole picture and has no map, where the score only scrolls
-sideways; and widgets/tooltips, which takes Escape for itself while a tip shows, so the music wouldn't
-pause. An icon button shows its own label while the keyboard is on it.
+sideways; extra/undo, which brings back a whole earlier value, and so would move the playhead back; and
+widgets/tooltips, which takes Escape for itself while a tip shows, so the music wouldn't pause. An icon
+button shows its own label while the keyboard is on it.
