@@ -126,10 +126,10 @@ These are only tested too.
 - That the tunes keep to their ranges and end at home.
 - The sound. site/test/listen.py plays the first quarrel on the built page, renders its output in Chromium,
   and checks each instrument's pitches and ties, the ticks, a sigh's bell and the silences, and that it
-  doesn't clip. It also steps through at an uneven pace, and checks each beat's pitches, and that waits
-  that were taken back make no difference to the sound.
+  doesn't clip. It also steps through at an uneven pace, and checks each beat's pitches.
   site/test/silence.py stops the music in each way while a bell rings, and checks that only the echo is
-  left. site/test/retake.py listens to a lead-in. Their clock is simulated, so they wouldn't hear a real
+  left. site/test/retake.py listens to a lead-in, and site/test/taking_back.py checks that waits that were
+  taken back make no difference to the sound. Their clock is simulated, so they wouldn't hear a real
   device's delay or dropouts. No test judges the timbre, or can say whether a tune is beautiful.
 
 These are checked at run time, for each duet that the composer writes: that it has a sigh and enough
