@@ -89,27 +89,30 @@ lit, and the one that's heard may lag behind it. Beat by beat is the pace for th
 
 ## The rules, and what's proved
 
-These are proved, for any tune and any presses. The proofs are about plain functions, and stop where the
-page calls them or uses their answers.
+The rules on the left are proved, for any tune and any presses. No proof covers the page itself: how it
+reads keys and touches, and what it draws, plays and saves. The right column names that part of each rule.
+
+The *preview* is the row "If you wait now", and the *forecast* is what a screen reader hears of it. A beat's
+*verdict* is harmony, a sigh, a clash or the bassoon left alone.
 
 | Proved | Where, in site/src | Only tested |
 |-|-|-|
 | The clarinet's part has all its notes, in their original order, and ends no later than the bassoon's. | part, performance | That the page goes through each beat of it. |
-| A wait, from a tap or a held button, adds exactly one whole beat to the note that's sounding. What has been played stays as it was, as do the verdicts on beats that are over, and the rest comes one beat later. A wait is refused just when none is left, the clarinet is silent, or a retake hasn't reached its beat. | performance | That keys, clicks and touches become those taps and holds. |
-| Taking back a wait removes the latest and no other. Its note is one beat shorter, the rest comes one beat sooner, and the wait can be spent again at once. The beat, the notes that have begun and the verdicts on beats that are over stay as they were. It's refused just when each wait has begun to be heard, or was kept by a retake. | performance | That Backspace and the button do it once for each press, and only during play. That the sound and a hold carry on, and when the button is dimmed. |
-| A wait that's taken back leaves no trace: the performance is the very one that the other waits give alone, and the verdicts, points, stars and slip come from that. The waits in the clarinet's part and the waits left add up to the quarrel's. | performance | That the score, the map, the preview, the forecast and the count of waits show it. |
+| A wait adds exactly one whole beat to the note that's sounding. A hold waits as each beat ends, unless a tap has already made that wait. What has been played stays as it was, as do the verdicts on beats that are over, and the rest comes one beat later. A wait is refused just when none is left, the clarinet is silent, or a retake hasn't reached its beat. | performance | That keys, clicks and touches become those taps and holds, and that a second press during a hold spends nothing. |
+| Taking back a wait removes the latest and no other. Its note is one beat shorter, the rest comes one beat sooner, and the wait can be spent again at once. The beat, the notes that have begun and the verdicts on beats that are over stay as they were. It can be taken back until its extra beat begins, and no later, but never if a retake kept it. | performance | That Backspace and the button do it once for each press, and only during play. That the sound and a hold carry on, and when the button is dimmed. |
+| A wait that's taken back leaves no trace: the verdicts, points, stars and slip are those that the other waits earn alone. The waits in the clarinet's part and the waits left add up to the quarrel's. | performance | That the score, the map, the preview, the forecast and the count of waits show it. |
 | The preview has just the verdicts that a wait would bring, and there's one whenever the player can wait. | performance | That the row shows each one that a wait would change, under its own beat, and what the forecast says. |
 | Harmony is judged from the two notes that sound together. Counted in semitones, unisons, thirds, fifths, sixths and octaves are harmony, and nothing else is. | harmony | |
-| The notes that are chosen to sound on a beat are the two parts' own for that beat, with the score's verdict. A tie never swallows a new note. | sounding | That they reach the synthesizer, and come out at those pitches. |
+| On each beat, the notes that are chosen to sound are the ones that are judged. The clarinet ties a note over just when it waits, and the bassoon whenever its pitch repeats. | sounding | That they reach the synthesizer, and come out at those pitches. |
 | A clash is a sigh just when the next beat is harmony, and the clarinet steps down to it by one or two semitones, or stays while the bassoon does. | harmony | |
 | Points and stars are given as "How to play" says. | scoring | Showing them. |
 | Recording one quarrel's stars keeps its best, and changes no other's. | progress | That they're recorded for the quarrel that was played, and saved, even with two tabs. |
-| Every quarrel has a clash, and comes from a duet in which each clash resolves and the two finish together. No such duet is refused. | quarrel | That the composer finds one. |
+| Every quarrel has a clash if you never wait. It comes from a duet in which each clash is a sigh and the two finish together. | quarrel | That the composer finds such a duet. |
 | The player's own moves can restore that duet exactly, with the waits that are given. That earns three stars, and never waiting earns none. | restoring | That the cues stand over the notes to wait on. |
-| The slip is never wrong. From the earlier waits, some placing of the rest that does as it says reaches its goal, and none that does as the player did. | slip, prospects and proofs/ | Its wording, and its marks on the score and the map. |
+| The slip is never wrong. Keep your earlier waits and do as it says, and peace, or the third star, can still be reached. After what you did on that beat, it couldn't be. | slip, prospects and proofs/ | Its wording, and its marks on the score and the map. |
 | A finished performance has a slip unless it has three stars, and with two it's about the third. An unfinished one has a slip just when the beats that are over have lost peace. | slip | That it's told in a review and a pause, and never during play. |
-| A retake keeps the waits, notes and verdicts before its beat, and gives back the other waits. No later press changes those verdicts. Two performances with the same waits have the same verdicts, from which the points and stars come. | performance | That the button retakes the beat that it names, the lead-in's length and sound, and which beats can be picked. |
-| However long a frame takes, it passes at most a third of a beat, in any quarrel, at any pace and in the playback. At ten frames a second or more, the pulse keeps time. | pulse, and the tempos in game | That the page gives the pulse each frame, and moves on one beat when it says to. |
+| A retake keeps the waits, notes and verdicts before its beat, and gives back the other waits. No later press changes those verdicts. It earns the same points and stars as the same waits do from the top. | performance | That the button retakes the beat that it names, the lead-in's length and sound, and which beats can be picked. |
+| A stutter skips no beat: one frame moves the music on by at most a third of a beat, at any pace and in the playback. At ten frames a second or more, it keeps time. | pulse, and the tempos in game | That the page counts each frame at the right tempo, and moves on when a beat is up. |
 
 These are only tested too.
 
@@ -119,8 +122,10 @@ These are only tested too.
 - That the performance is of the quarrel that's showing, and is reviewed only once it's over, and that a
   pick lasts no longer than its review. These are the `tested claim`s in game.stet, which the page tests
   check after each event.
-- The bars, the map's verdicts and its frame, that the score and the buttons fit at 1280 by 800 and 390 by
-  800, that New tunes stays still on a phone, and that the big button does as Take back a wait is lit.
+- The bars, and the map's verdicts and its frame.
+- That the score, and the buttons for playing and reviewing, fit at 1280 by 800 and 390 by 800. On the
+  phone, the options and sometimes a review's points are further down the page.
+- That New tunes stays still on a phone, and that the big button stays still as Take back a wait is lit.
 - That each quarrel keeps its tunes, that the address names them, and that Show cues stays as it's set.
   choosing.tests plays the page beside a model of a whole visit. program.tests pins five addresses' tunes.
 - That the tunes keep to their ranges and end at home.
