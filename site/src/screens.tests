@@ -1,0 +1,70 @@
+// What the player plays by has to be in sight, on any screen.
+import test_tabs { BrowserTab, css, open_blank_tab }
+import ./reading { Silence, step_on }
+import ./speaker { Speaker }
+
+with test_tabs, Speaker = Silence {}
+
+data Screen { width: Int, height: Int, has_touch: Bool = false }
+
+const upright_phone = Screen { width: 390, height: 800, has_touch: true }
+const sideways_phone = Screen { width: 844, height: 390, has_touch: true }
+
+// The pace is saved beforehand, since choosing it would scroll to the options.
+fn open_on(screen: Screen, scene: Int) -> BrowserTab {
+  tab = open_blank_tab()
+  if screen.has_touch { tab.add_touch_screen() }
+  tab.resize(screen.width, screen.height)
+  tab.store(:local, "settings", `{"pace":"stepwise"}`)
+  tab.visit("/?scene={scene}")
+  tab.set_frame_rate(10)
+  tab
+}
+
+fn expect_in_sight(tab: BrowserTab, screen: Screen) {
+  boxes = tab.bounding_boxes(css(".score, .big, #waits"))
+  expect boxes.size == 3
+  for box in boxes {
+    expect 0.0 <= box.y and box.y + box.height <= F64(screen.height)
+    expect 0.0 <= box.x and box.x + box.width <= F64(screen.width)
+  }
+
+  expect_no_overlap(tab)
+}
+
+fn expect_no_overlap(tab: BrowserTab) {
+  boxes = tab.bounding_boxes(css("button, footer label, .figure > *, .score"))
+  for index, box in boxes {
+    for earlier in boxes[..index] { expect not box.overlaps(earlier) }
+  }
+}
+
+fn expect_in_sight_throughout(tab: BrowserTab, screen: Screen) {
+  expect_in_sight(tab, screen)
+  tab.click("Start")
+  step_on(tab, 3, [])
+  expect_in_sight(tab, screen)
+  step_on(tab, tab.count(css(".beat")) - 3, [])
+  tab.click("Try again")
+  expect_in_sight(tab, screen)
+}
+
+test "on a short or narrow screen, the score, the big button and the waits are in sight" {
+  set_time_limit(120s)
+  screen = each(
+    sideways_phone,
+    Screen { width: 800, height: 360, has_touch: true },
+    Screen { width: 667, height: 375, has_touch: true },
+    Screen { width: 640, height: 400 },
+    Screen { width: 850, height: 800 },
+  )
+
+  expect_in_sight_throughout(open_on(screen, each(1, 7)), screen)
+}
+
+test "they're in sight on a phone that's turned sideways before Start" {
+  set_time_limit(120s)
+  tab = open_on(upright_phone, each(1, 7))
+  tab.resize(sideways_phone.width, sideways_phone.height)
+  expect_in_sight_throughout(tab, sideways_phone)
+}
