@@ -1,5 +1,6 @@
 // What the player plays by has to be in sight, on any screen.
-import test_tabs { BrowserTab, css, open_blank_tab }
+import random
+import test_tabs { BrowserTab, css, open_blank_tab, wait }
 import ./reading { Silence, step_on }
 import ./speaker { Speaker }
 
@@ -67,4 +68,43 @@ test "they're in sight on a phone that's turned sideways before Start" {
   tab = open_on(upright_phone, each(1, 7))
   tab.resize(sideways_phone.width, sideways_phone.height)
   expect_in_sight_throughout(tab, sideways_phone)
+}
+
+// The last quarrel has the most waits, and other tunes give the options their widest row.
+test "they're in sight in a window of any size, and no control covers another" {
+  set_time_limit(120s)
+  var rng = random.new(each(0..3))
+  tab = open_on(Screen { width: 1280, height: 800 }, 7)
+  tab.click("New tunes")
+  for next in ["Start", "Start over"] {
+    for _ in 0..25 {
+      screen = Screen { width: 320 + rng.below(1100), height: 320 + rng.below(530) }
+      tab.resize(screen.width, screen.height)
+      expect_in_sight(tab, screen)
+    }
+
+    tab.click(next)
+  }
+}
+
+test "however the page was scrolled, they come into sight when it's time to play" {
+  set_time_limit(120s)
+  tab = open_on(sideways_phone, 1)
+  for button in [css(".scene:last-child"), "Start", "Start over", "Resume"] {
+    if button == "Resume" { tab.press("escape") }
+    tab.focus(button)
+    tab.scroll_by(css("main"), 0.0, 2000.0)
+    wait(1s)
+    expect tab.bounding_box(css(".score")).y < 0.0
+    tab.press("enter")
+    expect_in_sight(tab, sideways_phone)
+  }
+}
+
+test "they come into sight when a phone that was scrolled to its options is turned" {
+  set_time_limit(120s)
+  tab = open_on(upright_phone, 1)
+  tab.hover("Sound")
+  tab.resize(sideways_phone.width, sideways_phone.height)
+  expect_in_sight(tab, sideways_phone)
 }
