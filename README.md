@@ -82,6 +82,15 @@ are waits on beats 4 and 5.
 Stars, the pace and the sound switch are kept in the browser. Of the tunes, a reload keeps only those that
 the address names. Changing the quarrel or its tunes adds nothing to the browser's history.
 
+### Screens
+
+- Before Start and during play, the whole height of the score, the big button and the count of waits fit on
+  the screen, and no control overlaps another. On a short screen the puppets and the legend go below the
+  options, and on a shorter one, such as a phone held sideways, so do the title and the quarrels' numbers.
+- The page scrolls back to the score when play starts or resumes, when another quarrel is chosen, and when
+  the window's width changes, as it does when a phone is turned.
+- On an upright phone, the options may be below the first screen.
+
 ## Limits
 
 The page makes no allowance for slow speakers, such as wireless headphones. A wait holds the note that's
@@ -125,6 +134,7 @@ These are only tested too.
 - The bars, and the map's verdicts and its frame.
 - That the score, and the buttons for playing and reviewing, fit at 1280 by 800 and 390 by 800. On the
   phone, the options and sometimes a review's points are further down the page.
+- What "Screens" says. screens.tests draws windows from 320 by 320 to 1420 by 850.
 - That New tunes stays still on a phone, and that the big button stays still as Take back a wait is lit.
 - That each quarrel keeps its tunes, that the address names them, and that Show cues stays as it's set.
   choosing.tests plays the page beside a model of a whole visit. program.tests pins five addresses' tunes.

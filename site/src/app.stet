@@ -3,11 +3,22 @@ import ./game
 import ./options { Options }
 import ./program { Program, SceneTitle }
 import ./review { Picker }
-import ./score { Legend, Score }
+import ./score { Legend, Score, show_score }
 import ./speaker { Speaker, Synthesizer }
 import ./stage { Stage }
 
 with Speaker = Synthesizer {}
+
+// A phone's height also changes as it's scrolled, so only a new width counts as turning it.
+task show_score_afresh {
+  restart on game.scene_index
+
+  loop {
+    show_score()
+    width = Window.size().0
+    while Window.size().0 == width { await Window.wait_for(["resize"]) }
+  }
+}
 
 view Page() {
   live cues: List<Int> = if game.shows_cues { game.quarrel.original.waits_by_note() } else { [] }

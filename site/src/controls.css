@@ -1,7 +1,7 @@
 .desk {
   position: relative;
   display: grid;
-  grid-template-columns: 1fr minmax(0, 34rem) 1fr;
+  grid-template-columns: minmax(9rem, 1fr) minmax(0, 34rem) minmax(9rem, 1fr);
   align-items: center;
   gap: 0.8rem 1rem;
   min-height: 8.2rem;
@@ -13,8 +13,8 @@
 .figure { display: grid; justify-items: center; gap: 0.2rem; font-size: 0.9rem; color: var(--soft-ink); text-align: center; }
 .figure strong { font: 700 2.3rem/1 var(--font-heading); font-variant-numeric: lining-nums tabular-nums; color: var(--ink); }
 
-.tokens { display: flex; flex-wrap: wrap; justify-content: center; gap: 0.25rem; max-width: 12.5rem; }
-.tokens svg { width: 2.3rem; fill: var(--ink); transition: scale 0.25s, opacity 0.25s; }
+.tokens { display: flex; flex-wrap: wrap; justify-content: center; gap: 0.25rem; width: 100%; max-width: 12.6rem; }
+.tokens svg { width: min(2.3rem, 20% - 0.21rem); fill: var(--ink); transition: scale 0.25s, opacity 0.25s; }
 .tokens path { fill: none; stroke: var(--ink); stroke-width: 2.4; stroke-linecap: round; }
 .coin { fill: var(--clarinet); stroke: var(--ink); stroke-width: 2; }
 .spent { scale: 0.7; opacity: 0.2; }
@@ -82,4 +82,19 @@ button:has(> .label) { position: relative; }
 
 @media (max-width: 600px) {
   .desk { min-height: 16.5rem; }
+}
+
+/* A short screen has room for one row. A review's buttons reach under the figures on either side. */
+@media (height < 500px) and (width > 600px) {
+  .desk { grid-template-columns: 8rem minmax(0, 1fr) 8rem; align-content: normal; align-items: start; column-gap: 0.5rem; min-height: 6.5rem; margin-top: 0.4rem; padding-bottom: 0; }
+  .middle { grid-area: 1 / 2; }
+  .take-back { grid-area: 1 / 3 / 2 / 4; top: 3.1rem; height: 2.25rem; padding-inline: 0.7rem; }
+  .big { height: 4.5rem; font-size: 1.5rem; }
+  .figure { font-size: 0.8rem; }
+  .figure strong { font-size: 1.6rem; }
+  .tokens { flex-wrap: nowrap; gap: 1px; max-width: 8rem; }
+  .tokens svg { width: 1.6rem; height: 1.6rem; min-width: 0; flex: 0 1 auto; }
+  .paused:has(p) { display: grid; grid-template-columns: auto auto; justify-items: center; gap: 0.2rem 0.6rem; }
+  .paused:has(p) .big { grid-row: span 2; padding-inline: 1.2rem; }
+  .paused p { font-size: 0.82rem; }
 }

@@ -2,6 +2,7 @@
 import icons { Icon }
 import ./game
 import ./review { Retake, Review }
+import ./score { show_score }
 import ./scoring { points, settled }
 
 // These keys work wherever the focus is, so that a stray click can't take one away from the player.
@@ -99,7 +100,12 @@ view WaitButton() {
     game.release(:key("click"))
   }
 
-  <IconButton class="ghost icon" label="Start over" title="Start over" on.click={game.start()}>
+  fn start_over() {
+    game.start()
+    show_score()
+  }
+
+  <IconButton class="ghost icon" label="Start over" title="Start over" on.click={start_over()}>
     <Icon name={icons.rotate_ccw}/>
   </IconButton>
 
@@ -110,6 +116,7 @@ view WaitButton() {
     class.idle={not game.performance.can_wait()}
     aria-label="Hold to wait"
     autofocus
+    on.mount={show_score()}
     on.pointerdown={if event.button == 0 { game.press(:pointer(event.id)) }}
     on.pointermove={}
     on.pointerup={game.release(:pointer(event.id))}

@@ -4,7 +4,7 @@ nav { display: flex; gap: 0.25rem; }
   display: grid;
   gap: 0;
   place-content: center;
-  width: 2.9rem;
+  width: min(2.9rem, 6vw);
   height: 2.9rem;
   padding: 0;
   border-radius: 0.8rem;

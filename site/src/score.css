@@ -104,6 +104,6 @@ text { font-size: 14px; font-weight: 700; text-anchor: middle; dominant-baseline
 .legend svg { width: 1.3rem; border-radius: 50%; background: var(--night); }
 
 /* On a small screen the legend goes last, to keep the button near the score. */
-@media (max-width: 600px), (max-height: 480px) {
+@media (max-width: 660px) {
   .legend { order: 1; margin-top: 1.2rem; }
 }

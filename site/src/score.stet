@@ -51,6 +51,7 @@ pub view Score(
   }
 
   <div
+    id="score"
     class="score"
     class.rolling={@is_rolling}
     style.--aspect={F64(@beats * beat_width) / F64(ruler_height + height)}
@@ -99,6 +100,9 @@ pub view Score(
     />
   </div>
 }
+
+// The desk fits below the score on any screen, so this shows both.
+pub fn show_score() { Window.scroll_into_view("score") }
 
 pub fn bring_into_view(beat: Int) { Window.scroll_into_view("beat-{beat}") }
 
