@@ -26,6 +26,9 @@ too, the playhead would have to move back.
 - **Hold Space, or the big button,** and the clarinet lingers on its note. A tap is one beat. Escape
   pauses. The row along the bottom of the score shows what a wait would do to the sounding beat and to
   those ahead. A wait can make or spoil a sigh that's already sounding.
+- A wait is spent only by a press, or by a hold that you're still keeping. Opening the Pace menu, or the
+  browser's own with a right click, ends a key's hold, and the music carries on. So do ↑ and ↓ on Pace,
+  which open it on a Mac.
 - A beat of **harmony** earns 10 points. A **sigh**, which is a clash that resolves downward by a step,
   earns 25. Any other clash is sour and earns nothing, as is a beat where the bassoon is left alone.
 - The step is the clarinet's. The bassoon's step earns a sigh only under a clarinet note that stays.

@@ -37,6 +37,11 @@ fn take_back_key(event: KeyEvent) {
   if not event.repeat { game.take_back() }
 }
 
+fn keep_menu_shut(event: PointerEvent) {
+  event.prevent_default()
+  event.stop_propagation()
+}
+
 pub view Controls() {
   <div class="desk">
     <Waits/>
@@ -121,7 +126,7 @@ view WaitButton() {
     on.pointermove={}
     on.pointerup={game.release(:pointer(event.id))}
     on.pointercancel={game.release(:pointer(event.id))}
-    on.contextmenu={event.prevent_default()}
+    on.contextmenu={keep_menu_shut(event)}
     on.keydown.enter={grip_key(event)}
     on.click={if event.click_count == 0 { tap() }}
   >

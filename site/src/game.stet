@@ -197,6 +197,9 @@ pub fn press(grip: Grip) {
 
 pub fn release(grip: Grip) { @grips.swap_remove(grip) }
 
+// An open menu takes the keys, so the page would never hear one come up.
+pub fn release_keys() { @grips.retain(grip => grip is not :key(_)) }
+
 pub fn take_back() {
   if @phase == :playing { @performance.take_back() }
 }

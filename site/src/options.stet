@@ -4,13 +4,21 @@ import ./help { Help }
 import ./program { Tunes }
 import ./settings { Pace }
 
+// The arrows open it with Alt, or by themselves on a Mac. During play, Space is the game's.
+fn may_open_menu(key: Str) -> Bool { key is "Enter" | "F4" | "ArrowUp" | "ArrowDown" }
+
 pub view Options() {
   <footer>
     <Help/>
     <Tunes/>
     <label>
       "Pace"
-      <select value={settings.pace} on.change={settings.set_pace(value)}>
+      <select
+        value={settings.pace}
+        on.change={settings.set_pace(value)}
+        on.mousedown={game.release_keys()}
+        on.keydown={if may_open_menu(event.key) { game.release_keys() }}
+      >
         for pace in Pace.all { <option value={pace.name}>{pace.label}</option> }
       </select>
     </label>
