@@ -1,0 +1,71 @@
+// Playing with two fingers. The first is on the big button, and the second taps the others.
+import test_tabs { BrowserTab, becomes_true, css, open_blank_tab, wait }
+import ./reading { Silence, clarinet_since, figures, stars, text_of }
+import ./speaker { Speaker }
+
+with test_tabs, Speaker = Silence {}
+
+// A phone, on a scene's first beat.
+fn start_on_phone(scene: Int, pace: Str) -> BrowserTab {
+  tab = open_blank_tab()
+  tab.add_touch_screen()
+  tab.resize(390, 800)
+  tab.visit("/?scene={scene}")
+  tab.set_frame_rate(10)
+  tab.type("Pace", pace)
+  tab.tap("Start")
+  expect becomes_true(4s, () => is_on_beat(tab, 1))
+  tab
+}
+
+// This counts from 1, as the page does.
+fn is_on_beat(tab: BrowserTab, beat: Int) -> Bool {
+  tab.count(css(".beat.now[data-beat='{beat - 1}']")) == 1
+}
+
+fn hold(tab: BrowserTab) { tab.finger_down("Hold to wait", 100.0, 30.0) }
+
+fn touch(tab: BrowserTab, button: Str) { tab.finger_down(button, 20.0, 20.0, finger: 2) }
+
+fn tap_too(tab: BrowserTab, button: Str) {
+  touch(tab, button)
+  tab.finger_up(finger: 2)
+}
+
+test "a hold goes on through a second finger's taps on Next beat, and the review stays" {
+  set_time_limit(120s)
+  tab = start_on_phone(1, "Beat by beat")
+  for _ in 0..3 { tab.tap("Next beat") }
+  hold(tab)
+  for _ in 0..2 { tap_too(tab, "Next beat") }
+  expect is_on_beat(tab, 6) and clarinet_since(0) == "E C D G - -"
+  expect text_of(tab, "#waits") == "0 waits left"
+
+  for _ in 6..=17 { tap_too(tab, "Next beat") }
+  tab.finger_up()
+  wait(1s)
+  expect figures(tab) == "0 waits left | 155" and stars(tab) == 1 and tab.is_visible("Play it back")
+}
+
+test "a second finger pauses, which ends the hold" {
+  set_time_limit(120s)
+  tab = start_on_phone(7, "Normal")
+  hold(tab)
+  tap_too(tab, "Pause")
+  expect tab.is_visible("Resume") and text_of(tab, "#waits") == "9 waits left"
+  tab.finger_up()
+  wait(2s)
+  tab.tap("Resume")
+  wait(3s)
+  expect tab.is_visible("Pause") and text_of(tab, "#waits") == "9 waits left"
+}
+
+test "a second finger starts over once, which ends the hold" {
+  set_time_limit(120s)
+  tab = start_on_phone(7, "Normal")
+  hold(tab)
+  tap_too(tab, "Start over")
+  expect tab.is_visible("Starting in 3")
+  expect becomes_true(5s, () => is_on_beat(tab, 3))
+  expect text_of(tab, "#waits") == "10 waits left" and Speaker.tick.calls.size == 2 * 3
+}
