@@ -29,6 +29,10 @@ too, the playhead would have to move back.
 - A wait is spent only by a press, or by a hold that you're still keeping. Opening the Pace menu, or the
   browser's own with a right click, ends a key's hold, and the music carries on. So do ↑ and ↓ on Pace,
   which open it on a Mac.
+- While one finger holds the big button, another can tap Next beat, Pause, Start over or Take back a wait.
+  Pause and Start over end the hold. Lifting a finger presses nothing that has appeared under it.
+- A double tap on a button that Hold to wait replaces, such as Resume, spends a wait, which can be taken
+  back like any other.
 - A beat of **harmony** earns 10 points. A **sigh**, which is a clash that resolves downward by a step,
   earns 25. Any other clash is sour and earns nothing, as is a beat where the bassoon is left alone.
 - The step is the clarinet's. The bassoon's step earns a sigh only under a clarinet note that stays.

@@ -1,4 +1,5 @@
 // The desk below the score: the waits that are left, the big button and the points.
+import browser
 import icons { Icon }
 import ./game
 import ./review { Retake, Review }
@@ -42,8 +43,16 @@ fn keep_menu_shut(event: PointerEvent) {
   event.stop_propagation()
 }
 
+// Whether the fingers have been several, at any time since the first of them came down.
+var is_touch_shared = false
+
+fn count_fingers(handle: EventHandle) {
+  touch = browser.event_of(handle)?.as<TouchEvent>() else return
+  @is_touch_shared = touch.touches.size > 1
+}
+
 pub view Controls() {
-  <div class="desk">
+  <div class="desk" on.touchstart={count_fingers(event.handle)}>
     <Waits/>
     <div class="middle">
       match game.phase {
@@ -94,8 +103,27 @@ view Paused() {
 }
 
 // Only a mouse shows a title, so the label appears below the button while the keyboard is on it.
-view IconButton(label: Str, children: view(), ...button) {
-  <button aria-label={label} ...>children()<span class="label">{label}</span></button>
+view IconButton(label: Str, children: view(), on.press, ...button) {
+  var has_lifted_here = false
+
+  <button
+    aria-label={label}
+    on.click={on.press()}
+    on.pointerdown={@has_lifted_here = false}
+    on.pointerup={
+      @has_lifted_here = 0.0 <= event.x <= event.width and 0.0 <= event.y <= event.height
+    }
+    // A finger that shares the screen may send no click, so its lifting takes the click's place.
+    on.touchend={
+      if @is_touch_shared and @has_lifted_here {
+        event.prevent_default()
+        on.press()
+      }
+    }
+    ...
+  >
+    children()<span class="label">{label}</span>
+  </button>
 }
 
 view WaitButton() {
@@ -110,11 +138,12 @@ view WaitButton() {
     show_score()
   }
 
-  <IconButton class="ghost icon" label="Start over" title="Start over" on.click={start_over()}>
+  <IconButton class="ghost icon" label="Start over" title="Start over" on.press={start_over()}>
     <Icon name={icons.rotate_ccw}/>
   </IconButton>
 
-  // With on.pointermove, the button hears the pointer lift even if it has slid off.
+  // With on.pointermove, the button hears the pointer lift even if it has slid off. A touch sends
+  // no click, which would go to whatever had taken the button's place.
   <button
     class="plain big wait"
     class.held={game.is_holding}
@@ -126,6 +155,7 @@ view WaitButton() {
     on.pointermove={}
     on.pointerup={game.release(:pointer(event.id))}
     on.pointercancel={game.release(:pointer(event.id))}
+    on.touchstart={event.prevent_default()}
     on.contextmenu={keep_menu_shut(event)}
     on.keydown.enter={grip_key(event)}
     on.click={if event.click_count == 0 { tap() }}
@@ -134,12 +164,12 @@ view WaitButton() {
     <small>{advice()}</small>
   </button>
   if game.is_stepping {
-    <IconButton class="primary next" label="Next beat" title="Next beat (→)" on.click={game.step()}>
+    <IconButton class="primary next" label="Next beat" title="Next beat (→)" on.press={game.step()}>
       <Icon name={icons.arrow_right}/>
     </IconButton>
     <p class="sr-only" id="forecast" role="status">{forecast()}</p>
   } else {
-    <IconButton class="ghost icon" label="Pause" title="Pause" on.click={game.pause()}>
+    <IconButton class="ghost icon" label="Pause" title="Pause" on.press={game.pause()}>
       <Icon name={icons.pause}/>
     </IconButton>
   }
@@ -153,6 +183,7 @@ view TakeBack() {
     title="Take back a wait (Backspace)"
     aria-disabled={not game.performance.can_take_back()}
     on.pointerdown={if event.button == 0 { game.take_back() }}
+    on.touchstart={event.prevent_default()}
     on.keydown.enter={take_back_key(event)}
     on.click={if event.click_count == 0 { game.take_back() }}
   >
