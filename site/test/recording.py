@@ -75,6 +75,10 @@ def record(seconds, moves, has_hall=True):
 
 
 def open_chromium(address, profile):
+    return subprocess.Popen([*chromium_command(profile), address], stdout=subprocess.DEVNULL, stderr=subprocess.DEVNULL)
+
+
+def chromium_command(profile):
     names = [os.environ.get("CHROME_PATH", ""), "chromium", "chromium-browser", "google-chrome"]
     program = next(filter(None, map(shutil.which, names)), None)
     if program is None:
@@ -83,4 +87,4 @@ def open_chromium(address, profile):
     flags = ["--headless", "--disable-gpu", "--disable-background-networking", f"--user-data-dir={profile}"]
     if os.geteuid() == 0:
         flags.append("--no-sandbox")  # Chromium has no sandbox for root.
-    return subprocess.Popen([program, *flags, address], stdout=subprocess.DEVNULL, stderr=subprocess.DEVNULL)
+    return [program, *flags]

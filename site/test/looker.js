@@ -1,0 +1,70 @@
+// looking.py runs this in the page. It makes moves, and measures a screenshot where the elements are.
+{
+  const settle = () => scheduler.postTask(() => {}, { priority: "background" });
+
+  const press = async key => {
+    for (const type of ["keydown", "keyup"]) {
+      document.querySelector("main").dispatchEvent(new KeyboardEvent(type, { key, bubbles: true }));
+    }
+    await settle();
+  };
+
+  // Gives a function that lists the luminances within a box, as WCAG defines them.
+  const read = async png => {
+    const picture = await createImageBitmap(new Blob([Uint8Array.from(atob(png), byte => byte.charCodeAt(0))]));
+    const pen = new OffscreenCanvas(picture.width, picture.height).getContext("2d");
+    pen.drawImage(picture, 0, 0);
+    const linear = byte => (byte <= 10 ? byte / 3294.6 : ((byte / 255 + 0.055) / 1.055) ** 2.4);
+    return ({ x, y, width, height }) => {
+      const { data } = pen.getImageData(...[x, y, width, height].map(side => Math.round(side * devicePixelRatio)));
+      const luminance = at => 0.2126 * linear(data[at]) + 0.7152 * linear(data[at + 1]) + 0.0722 * linear(data[at + 2]);
+      return Array.from({ length: data.length / 4 }, (_, pixel) => luminance(4 * pixel));
+    };
+  };
+
+  const contrast = (one, other) => (Math.max(one, other) + 0.05) / (Math.min(one, other) + 0.05);
+
+  // Most of a letter's box is its background.
+  const background = pixels => pixels.toSorted((one, other) => one - other)[pixels.length >> 1];
+
+  window.looker = {
+    async pace(name) {
+      const select = document.querySelector("select");
+      select.value = name;
+      select.dispatchEvent(new Event("change", { bubbles: true }));
+      await settle();
+    },
+    async click(name) {
+      const nameOf = button => button.ariaLabel ?? (button.title || button.textContent);
+      [...document.querySelectorAll("button")].find(button => nameOf(button) === name).click();
+      await settle();
+    },
+    // Beats count from 1.
+    async play(beats, waits) {
+      for (let beat = 1; beat <= beats; beat++) {
+        if (waits.includes(beat)) await press(" ");
+        await press("ArrowRight");
+      }
+    },
+    // For each row of stars, how many are filled in.
+    async solidStars(png, selector) {
+      const pixelsIn = await read(png);
+      const isSolid = star => {
+        const box = star.getBoundingClientRect();
+        const middle = { x: box.x + box.width / 2 - 0.5, y: box.y + box.height * 0.55, width: 1, height: 1 };
+        const behind = background(pixelsIn(box));
+        return pixelsIn(middle).every(pixel => contrast(pixel, behind) >= 3);
+      };
+      return [...document.querySelectorAll(selector)].map(row => [...row.children].filter(isSolid).length);
+    },
+    // Each element's words, and how well they stand out.
+    async contrasts(png, selector) {
+      const pixelsIn = await read(png);
+      return [...document.querySelectorAll(selector)].map(element => {
+        const pixels = pixelsIn(element.getBoundingClientRect());
+        const behind = background(pixels);
+        return [element.textContent, pixels.reduce((best, pixel) => Math.max(best, contrast(pixel, behind)), 1)];
+      });
+    },
+  };
+}
