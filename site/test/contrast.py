@@ -43,6 +43,30 @@ class LightTheme(unittest.TestCase):
         self.play("Start", waits=[])
         self.assert_readable(".cue text, .bar text", ["wait", "1", "9", "13", "17"])
 
+    def test_each_row_shows_as_many_stars_as_a_screen_reader_is_told(self):
+        for won, waits in enumerate([[], [4], [5, 11], [4, 10]]):
+            self.play("Start", waits)
+            self.assert_stars_are_as_told(won)
+            self.page.do("click", "Who Leads")
+            self.assert_stars_are_as_told(won)
+            self.page.do("click", "The Last Reed")
+
+    def assert_stars_are_as_told(self, won):
+        told = self.page.run("[...document.querySelectorAll('.stars')].map(row => row.ariaLabel)")
+        self.assertEqual(told[0], f"{won} of 3 stars")
+        self.assertEqual([f"{count} of 3 stars" for count in self.stars()], told)
+
+    def test_every_word_can_be_read_in_every_phase(self):
+        self.assert_readable("main", ["Start", "wait"])
+        self.play("Start", waits=[4], beats=4)
+        self.assert_readable("main", ["If you wait now", "+15", "1"])
+        self.page.do("play", 13, [])
+        self.assert_readable("main", ["An uneasy truce", "Slip 11"])
+        self.page.do("pace", "slow")
+        self.page.do("click", "Take it from beat 11")
+        self.page.do("click", "Pause")
+        self.assert_readable(".desk, .handover, .from", ["Resume", "From 11", "You take over here"])
+
 
 class DarkTheme(LightTheme):
     theme = "dark"

@@ -57,14 +57,21 @@
       };
       return [...document.querySelectorAll(selector)].map(row => [...row.children].filter(isSolid).length);
     },
-    // Each element's words, and how well they stand out.
+    // Each run of words that shows in a match, and how well it stands out.
     async contrasts(png, selector) {
       const pixelsIn = await read(png);
-      return [...document.querySelectorAll(selector)].map(element => {
-        const pixels = pixelsIn(element.getBoundingClientRect());
+      const found = [];
+      for (const texts = document.createTreeWalker(document.body, NodeFilter.SHOW_TEXT); texts.nextNode(); ) {
+        const { parentElement: element, data: words } = texts.currentNode;
+        if (!words.trim() || !element.closest(selector) || !element.checkVisibility({ opacityProperty: true })) continue;
+        if (element.closest(".stars, .sr-only, option, [aria-disabled=true]")) continue;
+        const range = new Range();
+        range.selectNode(texts.currentNode);
+        const pixels = pixelsIn(range.getBoundingClientRect());
         const behind = background(pixels);
-        return [element.textContent, pixels.reduce((best, pixel) => Math.max(best, contrast(pixel, behind)), 1)];
-      });
+        found.push([words, pixels.reduce((best, pixel) => Math.max(best, contrast(pixel, behind)), 1)]);
+      }
+      return found;
     },
   };
 }
