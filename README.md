@@ -9,7 +9,7 @@ experimental, and has only been tried in Chromium.
 
     stet run --watch       # serves the page
     stet test              # runs the tests
-    stet test --scripts    # also listens to the built page, with Python 3 and Chromium
+    stet test --scripts    # also listens to and looks at the built page, with Python 3 and Chromium
     stet prove             # proves the claims
     stet release           # writes the site to site/dist
 
@@ -97,6 +97,8 @@ the address names. Changing the quarrel or its tunes adds nothing to the browser
 - The page scrolls back to the score when play starts or resumes, when another quarrel is chosen, and when
   the window's width changes, as it does when a phone is turned.
 - On an upright phone, the options may be below the first screen.
+- With forced colors, a star that's won is solid and one that isn't is hollow. The score keeps its own
+  colors on its dark sheet, in the light theme too.
 
 ## Limits
 
@@ -141,7 +143,8 @@ These are only tested too.
 - The bars, and the map's verdicts and its frame.
 - That the score, and the buttons for playing and reviewing, fit at 1280 by 800 and 390 by 800. On the
   phone, the options and sometimes a review's points are further down the page.
-- What "Screens" says. screens.tests draws windows from 320 by 320 to 1420 by 850.
+- What "Screens" says. screens.tests draws windows from 320 by 320 to 1420 by 850. site/test/contrast.py
+  reads the built page's pixels with forced colors, which Chromium emulates.
 - That New tunes stays still on a phone, and that the big button stays still as Take back a wait is lit.
 - That each quarrel keeps its tunes, that the address names them, and that Show cues stays as it's set.
   choosing.tests plays the page beside a model of a whole visit. program.tests pins five addresses' tunes.

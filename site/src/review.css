@@ -22,6 +22,13 @@ p { margin: 0; font-size: 0.92rem; color: var(--soft-ink); }
 .stars { font-style: normal; color: #9a8fb055; white-space: nowrap; }
 .won { color: #e39a00; }
 
+/* Forced colors give every star one color, so those that aren't won are hollow. */
+@media (forced-colors: active) {
+  .stars, .won { color: inherit; }
+  .stars > :not(.won) { position: relative; visibility: hidden; }
+  .stars > :not(.won)::before { content: "☆"; position: absolute; visibility: visible; }
+}
+
 @keyframes rise { from { opacity: 0; } }
 
 @media (height < 500px) and (width > 600px) {

@@ -89,6 +89,13 @@ text { font-size: 14px; font-weight: 700; text-anchor: middle; dominant-baseline
 .gap { stroke-width: 2; stroke-dasharray: 1 9; }
 .now .bolt { stroke-width: 6; filter: drop-shadow(0 0 8px currentColor); }
 
+/* Forced colors would take away the dark sheet, but leave the pale notes and words that are on it. */
+@media (forced-colors: active) {
+  .score { forced-color-adjust: none; background: var(--night); box-shadow: none; }
+  .playhead { background: none; }
+  .now .glow { opacity: 0.3; }
+}
+
 .legend {
   display: flex;
   flex-wrap: wrap;
