@@ -51,6 +51,7 @@ too, the playhead would have to move back.
   then, only the first quarrel opens with cues, and only until it has a star.
 - The pace **Beat by beat** has no clock, and → goes on to the next beat. There a screen reader hears the
   next beat's verdict, with and without a wait, and the sounding beat's too if a wait would change it.
+  Each wait that's spent or taken back at that pace is announced with the number left, such as "2 waits left".
 
 ### Taking back a wait
 
@@ -140,6 +141,8 @@ These are only tested too.
 - That the performance is of the quarrel that's showing, and is reviewed only once it's over, and that a
   pick lasts no longer than its review. These are the `tested claim`s in game.stet, which the page tests
   check after each event.
+- That a screen reader is told how many waits are left. The tests read the page's live regions, and no real
+  screen reader was tried.
 - The bars, and the map's verdicts and its frame.
 - That the score, and the buttons for playing and reviewing, fit at 1280 by 800 and 390 by 800. On the
   phone, the options and sometimes a review's points are further down the page.

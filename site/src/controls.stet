@@ -84,7 +84,8 @@ view Waits() {
         </svg>
       }
     </div>
-    <span id="waits">"{@left.with_noun("wait", "waits")} left"</span>
+    // At a clocked pace, a screen reader would be speaking over the music.
+    <span id="waits" role={if game.is_stepping { "status" } else { none }}>"{@left.with_noun("wait", "waits")} left"</span>
   </div>
 }
 
