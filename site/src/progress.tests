@@ -1,5 +1,5 @@
 import test_tabs { BrowserTab, css, open_blank_tab, open_tab, wait }
-import ./reading { Silence, drawn_verdicts, follow_cues, play_to, restored }
+import ./reading { Silence, drawn_verdicts, follow_cues, play_to, restored, step_on }
 import ./scenes { scenes }
 import ./speaker { Speaker }
 
@@ -61,4 +61,32 @@ test "stars that were saved earlier stay with their quarrels" {
   // They're saved by position, so moving a quarrel in the program would give it another's stars.
   expect scenes.map(scene => scene.title).join(", ")
     == "The Last Reed, Who Leads, That Oboe, The Shortcut, Your Mother, The Solo, The Last Word"
+}
+
+// A first visit, but for the bests that the browser has saved.
+fn open_with_bests(bests: [Str]) -> BrowserTab {
+  entries = List.filled_by(bests.size, index => "[{index},{bests[index]}]")
+  tab = open_blank_tab()
+  tab.store(:local, "progress", "\{\"best\":[{entries.join(",")}]}")
+  tab.visit("/")
+  tab
+}
+
+fn expect_stars(tab: BrowserTab, expected: [Int]) {
+  expect drawn_stars(tab) == expected
+  for index, count in expected {
+    expect tab.name_of(css(".scene:nth-child({index + 1}) .stars")) == "{count} of 3 stars"
+  }
+}
+
+test "a saved best outside 0 to 3 counts as none, and a star can be won there" {
+  set_time_limit(120s)
+  tab = open_with_bests(["99", "-4", "2"])
+  expect_stars(tab, [0, 0, 2, 0, 0, 0, 0])
+  expect tab.count(css(".cue")) == 2
+  tab.type("Pace", "Beat by beat")
+  tab.click("Start")
+  step_on(tab, 17, [3])
+  tab.reload()
+  expect_stars(tab, [1, 0, 2, 0, 0, 0, 0])
 }
