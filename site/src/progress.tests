@@ -90,3 +90,13 @@ test "a saved best outside 0 to 3 counts as none, and a star can be won there" {
   tab.reload()
   expect_stars(tab, [1, 0, 2, 0, 0, 0, 0])
 }
+
+test "whatever one quarrel's best has become, the others keep theirs, even after a save" {
+  set_time_limit(120s)
+  damage = each("4", "-1", "3.5", "1e30", "-99999999999999999999", "null", `"3"`)
+  tab = open_with_bests(["0", "1", damage, "3"])
+  expect_stars(tab, [0, 1, 0, 3, 0, 0, 0])
+  win(tab)
+  tab.reload()
+  expect_stars(tab, [3, 1, 0, 3, 0, 0, 0])
+}
