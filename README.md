@@ -87,8 +87,9 @@ are waits on beats 4 and 5.
   verdict, the slip once it's told, and the part that's in view. At rest, a click on it brings that place
   into view. A paused score isn't at rest, and stays at its playhead.
 
-Stars, the pace and the sound switch are kept in the browser. Of the tunes, a reload keeps only those that
-the address names. Changing the quarrel or its tunes adds nothing to the browser's history.
+Stars, the pace and the sound switch are kept in the browser. A saved best that isn't 0, 1, 2 or 3 counts as
+none, and the other quarrels keep theirs. Of the tunes, a reload keeps only those that the address names.
+Changing the quarrel or its tunes adds nothing to the browser's history.
 
 ### Screens
 
@@ -126,6 +127,7 @@ The *preview* is the row "If you wait now", and the *forecast* is what a screen 
 | A clash is a sigh just when the next beat is harmony, and the clarinet steps down to it by one or two semitones, or stays while the bassoon does. | harmony | |
 | Points and stars are given as "How to play" says. | scoring | Showing them. |
 | Recording one quarrel's stars keeps its best, and changes no other's. | progress | That they're recorded for the quarrel that was played, and saved, even with two tabs. |
+| A quarrel's best is from none to three stars. It's the saved number if that's in this range, and otherwise none. | progress | Reading those numbers from the browser's storage, and that the page shows and speaks that many stars. |
 | Every quarrel has a clash if you never wait. It comes from a duet in which each clash is a sigh and the two finish together. | quarrel | That the composer finds such a duet. |
 | The player's own moves can restore that duet exactly, with the waits that are given. That earns three stars, and never waiting earns none. | restoring | That the cues stand over the notes to wait on. |
 | The slip is never wrong. Keep your earlier waits and do as it says, and peace, or the third star, can still be reached. After what you did on that beat, it couldn't be. | slip, prospects and proofs/ | Its wording, and its marks on the score and the map. |

@@ -23,7 +23,12 @@ task show_score_afresh {
 view Page() {
   live cues: List<Int> = if game.shows_cues { game.quarrel.original.waits_by_note() } else { [] }
 
-  <main class="light" on.keydown={controls.key_down(event)} on.keyup={controls.key_up(event)} on.contextmenu={game.release_keys()}>
+  <main
+    class="light"
+    on.keydown={controls.key_down(event)}
+    on.keyup={controls.key_up(event)}
+    on.contextmenu={game.release_keys()}
+  >
     <header>
       <div><h1>"Let Me Finish"</h1><SceneTitle/></div>
       <Program/>

@@ -85,7 +85,9 @@ view Waits() {
       }
     </div>
     // At a clocked pace, a screen reader would be speaking over the music.
-    <span id="waits" role={if game.is_stepping { "status" } else { none }}>"{@left.with_noun("wait", "waits")} left"</span>
+    <span id="waits" role={if game.is_stepping { "status" } else { none }}>
+      "{@left.with_noun("wait", "waits")} left"
+    </span>
   </div>
 }
 

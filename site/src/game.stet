@@ -4,10 +4,10 @@ import storage
 import ./composer { compose }
 import ./harmony { is_peaceful }
 import ./performance { Performance }
-import ./progress { Progress }
+import ./progress { Progress, read_progress }
 import ./pulse { Pulse, Tempo }
 import ./scenes { Scene, scenes }
-import ./scoring { outcome }
+import ./scoring { StarCount, outcome }
 import ./settings { Pace }
 import ./slip { slip_so_far }
 import ./sounding { Sounding, sounding_at }
@@ -56,7 +56,7 @@ pub var picked: Int? = none
 
 var grips = Set<Grip>()
 
-live saved = storage.slot("progress", Progress {})
+live saved = storage.slot("progress", Progress {}, from_text: read_progress)
 
 pub var shows_cues = is_learning()
 var has_set_cues = false
@@ -107,7 +107,7 @@ fn playing_tempo(of: Scene, pace: Pace) -> F64 { F64(of.tempo) * pace.speed }
 
 fn playback_tempo(of: Scene) -> F64 { F64(of.tempo + playback_haste) }
 
-pub fn best_stars(index: Int) -> Int { @saved.value.stars(index) }
+pub fn best_stars(index: Int) -> StarCount { @saved.value.stars(index) }
 
 // The first scene opens with its cues showing, until the player has won a star there.
 fn is_learning() -> Bool { @scene_index == 0 and best_stars(0) == 0 }

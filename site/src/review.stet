@@ -4,7 +4,7 @@ import ./game
 import ./harmony { Verdict }
 import ./scenes { scenes }
 import ./score { bring_into_view }
-import ./scoring { outcome }
+import ./scoring { StarCount, outcome }
 
 pub view Review() {
   live verdicts = game.performance.verdicts()
@@ -80,7 +80,7 @@ view Onward() {
   }
 }
 
-pub view Stars(count: Int) {
+pub view Stars(count: StarCount) {
   <span class="stars" role="img" aria-label="{count} of 3 stars">
     for star in 0..3 { <span class.won={star < count}>"★"</span> }
   </span>

@@ -38,11 +38,13 @@ pub fn sour_beats(verdicts: [Verdict]) -> Int {
   verdicts.count(verdict => verdict.is_sour())
 }
 
-pub table Outcome | stars: Int | title: Str {
-  feud            | 0          | "Still quarreling"
-  truce           | 1          | "An uneasy truce"
-  peace           | 2          | "Peace at last"
-  bliss           | 3          | "Perfect harmony"
+pub type StarCount = Int where 0 <= it <= 3
+
+pub table Outcome | stars: StarCount | title: Str {
+  feud            | 0                | "Still quarreling"
+  truce           | 1                | "An uneasy truce"
+  peace           | 2                | "Peace at last"
+  bliss           | 3                | "Perfect harmony"
 }
 
 pub fn outcome(quarrel: Quarrel, verdicts: [Verdict]) -> Outcome {
