@@ -13,14 +13,6 @@ experimental, and has only been tried in Chromium.
     stet prove             # proves the claims
     stet release           # writes the site to site/dist
 
-## An open question
-
-**Should a wait that has already been heard be taken back?** The ticket asks for a plain undo of the last
-wait, with the music carrying straight on. But once a wait's extra beat has begun, the clarinet could only
-catch up by skipping a note or cutting that beat short, and beats would be judged by notes that never
-sounded together. SPEC.md rules out all three, so such a wait stays, and only a retake mends it. To undo it
-too, the playhead would have to move back.
-
 ## How to play
 
 - **Hold Space, or the big button,** and the clarinet lingers on its note. A tap is one beat. Escape
@@ -63,6 +55,7 @@ are waits on beats 4 and 5.
 - **A wait can be taken back until its beat is over.** After two taps on beat 4, you can take back both
   during beat 4, only the second during beat 5, and neither after that. A wait that a hold spends as a beat
   ends is heard at once, and stays. So do those that a retake kept, even in its lead-in.
+- A wait that has begun to be heard stays, and only a retake mends it.
 - With none that can be taken back, the button is dimmed. Outside play there's no button, and Backspace
   does nothing.
 - A wait that's taken back leaves no trace, and can be spent again. The waits in the score and the waits
@@ -118,7 +111,7 @@ The *preview* is the row "If you wait now", and the *forecast* is what a screen 
 | Proved | Where, in site/src | Only tested |
 |-|-|-|
 | The clarinet's part has all its notes, in their original order, and ends no later than the bassoon's. | part, performance | That the page goes through each beat of it. |
-| A wait adds exactly one whole beat to the note that's sounding. A hold waits as each beat ends, unless a tap has already made that wait. What has been played stays as it was, as do the verdicts on beats that are over, and the rest comes one beat later. A wait is refused just when none is left, the clarinet is silent, or a retake hasn't reached its beat. | performance | That keys, clicks and touches become those taps and holds, and that a second press during a hold spends nothing. |
+| A wait adds exactly one whole beat to the note that's sounding. A hold waits as each beat ends, unless a tap has already made that wait. What has been played stays as it was, as do the verdicts on beats that are over, and the rest comes one beat later. A wait is refused just when none is left, the clarinet is silent, or a retake hasn't reached its beat. | performance | That keys, clicks and touches become those taps and holds, that a hold ends when it's let go or a menu takes its key, and that a second press during a hold spends nothing. |
 | Taking back a wait removes the latest and no other. Its note is one beat shorter, the rest comes one beat sooner, and the wait can be spent again at once. The beat, the notes that have begun and the verdicts on beats that are over stay as they were. It can be taken back until its extra beat begins, and no later, but never if a retake kept it. | performance | That Backspace and the button do it once for each press, and only during play. That the sound and a hold carry on, and when the button is dimmed. |
 | A wait that's taken back leaves no trace: the verdicts, points, stars and slip are those that the other waits earn alone. The waits in the clarinet's part and the waits left add up to the quarrel's. | performance | That the score, the map, the preview, the forecast and the count of waits show it. |
 | The preview has just the verdicts that a wait would bring, and there's one whenever the player can wait. | performance | That the row shows each one that a wait would change, under its own beat, and what the forecast says. |
@@ -143,6 +136,8 @@ These are only tested too.
 - That the performance is of the quarrel that's showing, and is reviewed only once it's over, and that a
   pick lasts no longer than its review. These are the `tested claim`s in game.stet, which the page tests
   check after each event.
+- That a second finger's tap acts once, and that a lifted finger presses nothing. The touches are Chromium's
+  emulated ones.
 - That a screen reader is told how many waits are left. The tests read the page's live regions, and no real
   screen reader was tried.
 - The bars, and the map's verdicts and its frame.
