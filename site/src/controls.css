@@ -94,7 +94,7 @@ button:has(> .label) { position: relative; }
   .figure strong { font-size: 1.6rem; }
   .tokens { flex-wrap: nowrap; gap: 1px; max-width: 8rem; }
   .tokens svg { width: 1.6rem; height: 1.6rem; min-width: 0; flex: 0 1 auto; }
-  .paused:has(p) { display: grid; grid-template-columns: auto auto; justify-items: center; gap: 0.2rem 0.6rem; }
+  .paused:has(p) { display: grid; grid-template-columns: max-content auto; justify-items: center; gap: 0.2rem 0.6rem; }
   .paused:has(p) .big { grid-row: span 2; padding-inline: 1.2rem; }
   .paused p { font-size: 0.82rem; }
 }

@@ -108,3 +108,23 @@ test "they come into sight when a phone that was scrolled to its options is turn
   tab.resize(sideways_phone.width, sideways_phone.height)
   expect_in_sight(tab, sideways_phone)
 }
+
+test "on a sideways phone, a pause and the widest review fit, and their buttons cover nothing" {
+  set_time_limit(120s)
+  screen = Screen { width: each(620, 667, 844), height: 375, has_touch: true }
+  tab = open_on(screen, 1)
+  tab.click("Start")
+  step_on(tab, 6, [])
+  tab.press("escape")
+  expect tab.is_visible("Take it from beat 5")
+  expect_in_sight(tab, screen)
+
+  tab.click("Take it from beat 5")
+  tab.click("Start over")
+  step_on(tab, 17, [3, 9])
+  tab.press_in("Beat to take it from", "end")
+  buttons = tab.bounding_boxes(css(".review button"))
+  expect buttons.size == 4 and buttons.all(box => box.y + box.height <= F64(screen.height))
+  expect tab.bounding_box(css(".score")).y >= 0.0
+  expect_no_overlap(tab)
+}
