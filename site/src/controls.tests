@@ -1,6 +1,6 @@
 import test_tabs { css, open_tab, wait }
 import ./reading {
-  Silence, drawn_notes, drawn_verdicts, follow_cues, play_to, restored, rushed, text_of,
+  Silence, drawn_notes, drawn_verdicts, follow_cues, play_to, restored, rushed, step_to, text_of,
 }
 import ./speaker { Speaker }
 
@@ -165,4 +165,15 @@ test "every button shows some words when Tab reaches it, in any phase and at any
     tab.press("tab")
     for words in tab.texts(css("button:focus")) { expect not words.is_blank() }
   }
+}
+
+test "with Alt or Command, the arrow key is left to the browser" {
+  tab = step_to(3)
+  for key in ["alt+right", "meta+right"] {
+    tab.press(key)
+    expect tab.count(css(".beat.now[data-beat='3']")) == 1
+  }
+
+  tab.press("right")
+  expect tab.count(css(".beat.now[data-beat='4']")) == 1
 }

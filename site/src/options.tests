@@ -70,3 +70,20 @@ test "the rules say how to take back a wait, and until when" {
   expect tab.has_text(css("dialog"), "Backspace, or “Take back a wait”, gives back your last wait")
   expect tab.has_text(css("dialog"), "the extra beat that it added hasn’t begun")
 }
+
+test "at Fast, the twelfth beat is sounding 10.3 seconds after Start" {
+  tab = open_tab("/")
+  tab.type("Pace", "Fast")
+  tab.click("Start")
+  wait(10300ms)
+  expect tab.count(css(".beat.now[data-beat='11']")) == 1 and Speaker.play.calls.size == 12
+}
+
+test "the pace and Sound outlast a reload, but Show cues doesn't" {
+  tab = open_tab("/")
+  tab.type("Pace", "Slow")
+  for switch in ["Show cues", "Sound"] { tab.click(switch) }
+  expect not tab.is_checked("Show cues")
+  tab.reload()
+  expect tab.value("Pace") == "slow" and not tab.is_checked("Sound") and tab.is_checked("Show cues")
+}

@@ -100,3 +100,19 @@ test "whatever one quarrel's best has become, the others keep theirs, even after
   tab.reload()
   expect_stars(tab, [3, 1, 0, 3, 0, 0, 0])
 }
+
+test "saved stars and settings that are nonsense count as a first visit, and are saved afresh" {
+  set_time_limit(120s)
+  tab = open_blank_tab()
+  for key in ["progress", "settings"] { tab.store(:local, key, "nonsense") }
+  tab.visit("/")
+  expect tab.value("Pace") == "normal" and tab.is_checked("Sound") and tab.is_checked("Show cues")
+  expect_stars(tab, [0, 0, 0, 0, 0, 0, 0])
+
+  tab.type("Pace", "Beat by beat")
+  tab.click("Start")
+  step_on(tab, 17, [3])
+  tab.reload()
+  expect tab.value("Pace") == "stepwise" and not tab.is_checked("Show cues")
+  expect_stars(tab, [1, 0, 0, 0, 0, 0, 0])
+}

@@ -1,14 +1,16 @@
-import test_tabs { css, wait }
-import ./reading { Silence, drawn_verdicts, play_through, play_to, restored, rushed, text_of }
+import test_tabs { BrowserTab, becomes_true, css, open_tab, wait }
+import ./reading {
+  Silence, drawn_verdicts, play_through, play_to, restored, rushed, stars, step_through, text_of,
+}
 import ./speaker { Speaker }
 
 with test_tabs, Speaker = Silence {}
 
-fn reviewed(taps: [Int]) -> Text {
-  tab = play_through(taps)
-  stars = tab.count(css(".review .won"))
-  "{stars} | {text_of(tab, "#ending > :last-child, .review p, #points")}"
+fn summary(tab: BrowserTab) -> Text {
+  "{stars(tab)} | {text_of(tab, "#ending > :last-child, .review p, #points")}"
 }
+
+fn reviewed(taps: [Int]) -> Text { summary(play_through(taps)) }
 
 test "just listening earns no star" {
   expect reviewed([])
@@ -67,4 +69,36 @@ test "a pause keeps quiet about the third star" {
   wait(3s)
   tab.press("escape")
   expect tab.is_visible("Resume") and not tab.has_text(css("main"), "slipped")
+}
+
+test "exactly half of the sour beats earns a star, and one more earns none" {
+  set_time_limit(120s)
+  half = step_through([3, 9, 18], address: "/?scene=4")
+  expect summary(half)
+    == "1 | An uneasy truce | 5 clashes, 1 sigh and 2 beats alone. Peace slipped away on beat 23. Wait there. | 275"
+  expect sour_beats(open_tab("/?scene=4")) == 14 and sour_beats(half) == 7
+
+  more = step_through([4, 9, 14], address: "/?scene=6")
+  expect summary(more)
+    == "0 | Still quarreling | 7 clashes, 4 sighs and 5 beats alone. Peace slipped away on beat 16. Wait there. | 350"
+  expect sour_beats(open_tab("/?scene=6")) == 22 and sour_beats(more) == 12
+}
+
+fn sour_beats(tab: BrowserTab) -> Int { tab.count(css(".beat.clash, .beat.alone")) }
+
+test "Escape, or leaving the window, stops the playback and leaves the review" {
+  set_time_limit(120s)
+  tab = step_through([3, 9])
+  expect becomes_true(10s, () => tab.count(css(".beat.now[data-beat='2']")) == 1)
+  if each(true, false) {
+    tab.press("escape")
+  } else {
+    tab.hide()
+    tab.show()
+  }
+
+  wait(5s)
+  expect Speaker.play.calls.size == 17 + 3 and tab.count(css(".now")) == 0
+  expect summary(tab) == "3 | Perfect harmony | 0 clashes and 2 sighs. Bravo! | 200"
+  expect tab.is_visible("Play it back") and not tab.is_visible("Resume")
 }

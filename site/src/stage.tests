@@ -1,5 +1,5 @@
 import test_tabs { css, wait }
-import ./reading { Silence, play_through, play_to, text_of }
+import ./reading { Silence, play_through, play_to, step_to, text_of }
 import ./speaker { Speaker }
 
 with test_tabs, Speaker = Silence {}
@@ -23,4 +23,14 @@ test "the bassoon gets to finish its sentence when there's peace" {
 
 test "it doesn't when there's only a truce" {
   expect text_of(play_through([3, 12]), ".left span") == "You never let me finish."
+}
+
+test "the bassoon is left alone as the forecast says, and calls out until a pause" {
+  tab = step_to(14)
+  expect text_of(tab, "#forecast") == "Beat 16: alone, or clash if you wait."
+  tab.press("right")
+  expect text_of(tab, "#forecast") == "Beat 17: alone."
+  expect text_of(tab, ".left span") == "…Hello?" and tab.count(css(".right .speech")) == 0
+  tab.press("escape")
+  expect tab.count(css(".speech")) == 0
 }
