@@ -1,7 +1,9 @@
 // What a screen reader is told of the waits.
 import random
 import test_tabs { BrowserTab, css, role }
-import ./reading { Silence, play_to, step_to, text_of }
+import ./listening { Silence }
+import ./playing { play_to, step_to }
+import ./reading { text_of }
 import ./speaker { Speaker }
 
 with test_tabs, Speaker = Silence {}

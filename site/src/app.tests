@@ -1,5 +1,6 @@
 import test_tabs { css, open_tab, wait }
-import ./reading { drawn_notes, drawn_verdicts, play_to, rushed, text_of }
+import ./playing { play_to }
+import ./reading { drawn_notes, drawn_verdicts, rushed, text_of }
 
 with test_tabs
 

@@ -3,8 +3,11 @@ import random
 import test_tabs { BrowserTab, css, open_tab }
 import ./composer { compose }
 import ./keys { note_name }
+import ./listening { Silence }
+import ./playing { step_on, step_to }
 import ./quarrel { Quarrel }
-import ./reading { Silence, drawn_notes, step_to, text_of }
+import ./reading { drawn_notes, text_of }
+import ./samples { waits_in }
 import ./scenes { scenes }
 import ./speaker { Speaker }
 
@@ -56,11 +59,7 @@ test "Next quarrel leads to the tunes that it last had" {
   tab = step_to(0, address: "/?scene=2&tunes=4242")
   click_number(tab, 1)
   tab.click("Start")
-  for beat in 0..17 {
-    if beat is 3 | 9 { tab.press("space") }
-    tab.press("right")
-  }
-
+  step_on(tab, 17, [3, 9])
   tab.click("Next quarrel")
   expect text_of(tab, "#scene b") == "Who Leads" and has_to_match(tab, 280)
 }
@@ -128,11 +127,7 @@ fn Visit.choose(edit self, tab: BrowserTab, number: Number) {
 fn Visit.win_and_go_on(edit self, tab: BrowserTab) {
   duet = @quarrel().original
   tab.click("Start")
-  for beat in 0..duet.beats() {
-    if duet.is_wait(beat + 1) { tab.press("space") }
-    tab.press("right")
-  }
-
+  step_on(tab, duet.beats(), waits_in(duet))
   if @number == scenes.size {
     @deal(tab, "Encore")
   } else {

@@ -1,7 +1,7 @@
 import test_tabs { css, open_tab, wait }
-import ./reading {
-  Silence, drawn_notes, drawn_verdicts, follow_cues, play_to, restored, rushed, step_to, text_of,
-}
+import ./listening { Silence }
+import ./playing { follow_cues, play_to, step_to }
+import ./reading { drawn_notes, drawn_verdicts, is_on_beat, restored, rushed, text_of }
 import ./speaker { Speaker }
 
 with test_tabs, Speaker = Silence {}
@@ -171,9 +171,9 @@ test "with Alt or Command, the arrow key is left to the browser" {
   tab = step_to(3)
   for key in ["alt+right", "meta+right"] {
     tab.press(key)
-    expect tab.count(css(".beat.now[data-beat='3']")) == 1
+    expect is_on_beat(tab, 3)
   }
 
   tab.press("right")
-  expect tab.count(css(".beat.now[data-beat='4']")) == 1
+  expect is_on_beat(tab, 4)
 }

@@ -1,6 +1,8 @@
 // Playing with two fingers. The first is on the big button, and the second taps the others.
 import test_tabs { BrowserTab, becomes_true, css, open_blank_tab, wait }
-import ./reading { Silence, clarinet_since, figures, stars, text_of }
+import ./listening { Silence, clarinet_since }
+import ./playing { step_on }
+import ./reading { figures, is_on_beat, stars, text_of }
 import ./speaker { Speaker }
 
 with test_tabs, Speaker = Silence {}
@@ -14,13 +16,8 @@ fn start_on_phone(scene: Int, pace: Str) -> BrowserTab {
   tab.set_frame_rate(10)
   tab.type("Pace", pace)
   tab.tap("Start")
-  expect becomes_true(4s, () => is_on_beat(tab, 1))
+  expect becomes_true(4s, () => is_on_beat(tab, 0))
   tab
-}
-
-// This counts from 1, as the page does.
-fn is_on_beat(tab: BrowserTab, beat: Int) -> Bool {
-  tab.count(css(".beat.now[data-beat='{beat - 1}']")) == 1
 }
 
 fn hold(tab: BrowserTab) { tab.finger_down("Hold to wait", 100.0, 30.0) }
@@ -38,10 +35,10 @@ test "a hold goes on through a second finger's taps on Next beat, and the review
   for _ in 0..3 { tab.tap("Next beat") }
   hold(tab)
   for _ in 0..2 { tap_too(tab, "Next beat") }
-  expect is_on_beat(tab, 6) and clarinet_since(0) == "E C D G - -"
+  expect is_on_beat(tab, 5) and clarinet_since(0) == "E C D G - -"
   expect text_of(tab, "#waits") == "0 waits left"
 
-  for _ in 6..=17 { tap_too(tab, "Next beat") }
+  for _ in 5..17 { tap_too(tab, "Next beat") }
   tab.finger_up()
   wait(1s)
   expect figures(tab) == "0 waits left | 155" and stars(tab) == 1 and tab.is_visible("Play it back")
@@ -66,7 +63,7 @@ test "a second finger starts over once, which ends the hold" {
   hold(tab)
   tap_too(tab, "Start over")
   expect tab.is_visible("Starting in 3")
-  expect becomes_true(5s, () => is_on_beat(tab, 3))
+  expect becomes_true(5s, () => is_on_beat(tab, 2))
   expect text_of(tab, "#waits") == "10 waits left" and Speaker.tick.calls.size == 2 * 3
 }
 
@@ -90,7 +87,7 @@ test "a tap on a button beside the big one acts once, however it overlaps a hold
   tap_with(tab, button, Overlap.all[each(0..Overlap.all.size)])
   expect tab.count(css(".held")) == 0
   match button {
-    "Next beat" => expect is_on_beat(tab, 2)
+    "Next beat" => expect is_on_beat(tab, 1)
     "Pause" => expect tab.is_visible("Resume") and Speaker.hush.calls.size == hushes + 1
     else => expect tab.is_visible("Starting in 3") and Speaker.hush.calls.size == hushes + 1
   }
@@ -106,14 +103,14 @@ test "a second finger that slides off a button, or onto it, doesn't press it" {
   touch(tab, "Start over")
   tab.finger_move("Next beat", 20.0, 20.0, finger: 2)
   tab.finger_up(finger: 2)
-  expect is_on_beat(tab, 1) and tab.count(css(".held")) == 1
+  expect is_on_beat(tab, 0) and tab.count(css(".held")) == 1
 }
 
 test "a finger that lifts presses nothing that has appeared under it" {
   set_time_limit(120s)
   (button, key) = each(("Hold to wait", "escape"), ("Take back a wait", "right"))
   tab = start_on_phone(1, "Beat by beat")
-  for _ in 1..17 { tab.press("right") }
+  step_on(tab, 16, [])
   tab.finger_down(button, 70.0, 20.0)
   tab.press(key)
   tab.finger_up()

@@ -1,6 +1,8 @@
 // What has to stay on the screen, and in its place.
 import test_tabs { BrowserTab, css, open_blank_tab, open_tab }
-import ./reading { Silence, drawn_notes, step_on }
+import ./listening { Silence }
+import ./playing { step_on }
+import ./reading { drawn_notes }
 import ./speaker { Speaker }
 
 with test_tabs, Speaker = Silence {}

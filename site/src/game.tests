@@ -1,7 +1,9 @@
 import random
 import test_tabs { BrowserTab, css, open_tab, wait }
 import ./keys { note_name }
-import ./reading { Silence, play_to, text_of }
+import ./listening { Silence, played }
+import ./playing { play_to }
+import ./reading { text_of }
 
 with test_tabs, Speaker = Silence {}
 
@@ -120,7 +122,7 @@ fn expect_agreement(tab: BrowserTab, model: Model) {
 }
 
 fn last_heard() -> Text {
-  sounding = (Speaker.play.calls.last() else return "").args.sounding
+  sounding = played().last() else return ""
   low = note_name(sounding.bassoon.pitch)
   if sounding.clarinet is some(tone) { "{low} | {note_name(tone.pitch)}" } else { low }
 }

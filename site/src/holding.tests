@@ -1,6 +1,7 @@
 // A hold lasts just as long as the player keeps it.
 import test_tabs { BrowserTab, becomes_true, css, open_tab, wait }
-import ./reading { Silence, figures, stars, text_of }
+import ./listening { Silence }
+import ./reading { figures, is_on_beat, stars, text_of }
 import ./speaker { Speaker }
 
 with test_tabs, Speaker = Silence {}
@@ -62,7 +63,7 @@ test "however a menu is opened, it ends a key's hold, and the music carries on" 
   }
 
   expect_no_more_waits(tab)
-  expect tab.count(css(".beat.now[data-beat='5']")) == 1
+  expect is_on_beat(tab, 5)
 }
 
 test "a hold that's kept goes on, if it's a finger's or no menu opens" {

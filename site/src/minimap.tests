@@ -1,8 +1,7 @@
 import test_tabs { BrowserTab, css, open_tab, wait }
-import ./reading {
-  Silence, drawn_verdicts, is_in_view, mapped_verdicts, play_to, rushed, step_on, step_through,
-  step_to,
-}
+import ./listening { Silence }
+import ./playing { play_to, step_on, step_through, step_to }
+import ./reading { drawn_verdicts, is_in_view, mapped_verdicts, rushed }
 import ./speaker { Speaker }
 
 with test_tabs, Speaker = Silence {}

@@ -1,10 +1,13 @@
 import test_tabs { css, open_tab, wait }
-import ./reading { Silence, play_to, text_of }
+import ./listening { Silence }
+import ./playing { play_to }
+import ./reading { is_on_beat, text_of }
 import ./speaker { Speaker }
 
 with test_tabs, Speaker = Silence {}
 
 test "beat by beat, the music waits for the player, and the duet still plays back" {
+  set_time_limit(120s)
   tab = open_tab("/")
   tab.type("Pace", "Beat by beat")
   tab.reload()
@@ -76,7 +79,7 @@ test "at Fast, the twelfth beat is sounding 10.3 seconds after Start" {
   tab.type("Pace", "Fast")
   tab.click("Start")
   wait(10300ms)
-  expect tab.count(css(".beat.now[data-beat='11']")) == 1 and Speaker.play.calls.size == 12
+  expect is_on_beat(tab, 11) and Speaker.play.calls.size == 12
 }
 
 test "the pace and Sound outlast a reload, but Show cues doesn't" {

@@ -1,9 +1,8 @@
 // Picking a beat in a review. The helpers count beats from 0, and the page counts them from 1.
 import test_tabs { BrowserTab, css, wait }
-import ./reading {
-  Silence, drawn_verdicts, is_in_view, play_through, play_to, rushed, step_on, step_through,
-  text_of,
-}
+import ./listening { Silence }
+import ./playing { play_through, play_to, step_on, step_through }
+import ./reading { drawn_verdicts, is_in_view, is_on_beat, rushed, text_of }
 import ./speaker { Speaker }
 
 with test_tabs, Speaker = Silence {}
@@ -122,7 +121,7 @@ test "no slip, pick or kept wait outlasts a change of tunes or quarrel" {
   if tab.is_visible("Usual tunes") { tab.click("Usual tunes") }
   tab.click(css(".scene:first-child"))
   tab.click("Start")
-  expect drawn_verdicts(tab) == rushed and tab.count(css(".beat.now[data-beat='0']")) == 1
+  expect drawn_verdicts(tab) == rushed and is_on_beat(tab, 0)
   step_on(tab, 17, [])
   expect offer(tab) == "Take it from beat 5"
 }

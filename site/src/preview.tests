@@ -3,8 +3,10 @@
 import random
 import test_tabs { BrowserTab, css }
 import ./composer { compose }
+import ./listening { Silence }
 import ./performance { Performance }
-import ./reading { Silence, drawn_outlook, drawn_verdicts, letter, step_to, text_of }
+import ./playing { step_to }
+import ./reading { drawn_outlook, drawn_verdicts, letter, text_of }
 import ./scenes { scenes }
 import ./speaker { Speaker }
 

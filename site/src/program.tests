@@ -1,7 +1,7 @@
 import test_tabs { css, open_tab, wait }
-import ./reading {
-  Silence, drawn_notes, drawn_verdicts, follow_cues, play_through, play_to, rushed, text_of,
-}
+import ./listening { Silence }
+import ./playing { follow_cues, play_through, play_to }
+import ./reading { drawn_notes, drawn_verdicts, rushed, text_of }
 import ./speaker { Speaker }
 
 with test_tabs, Speaker = Silence {}

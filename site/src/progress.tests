@@ -1,5 +1,7 @@
 import test_tabs { BrowserTab, css, open_blank_tab, open_tab, wait }
-import ./reading { Silence, drawn_verdicts, follow_cues, play_to, restored, step_on }
+import ./listening { Silence }
+import ./playing { follow_cues, play_to, step_on }
+import ./reading { drawn_verdicts, restored }
 import ./scenes { scenes }
 import ./speaker { Speaker }
 
@@ -30,12 +32,9 @@ test "two tabs that play at once keep each other's stars" {
   second = open_tab("/?scene=2&tunes=5")
   first.type("Pace", "Beat by beat")
   first.click("Start")
-  for beat in 0..17 {
-    if beat is 4 | 10 { first.press("space") }
-    if beat == 16 { win(second) }
-    first.press("right")
-  }
-
+  step_on(first, 16, [4, 10])
+  win(second)
+  step_on(first, 1, [])
   expect drawn_stars(first) == [2, 3, 0, 0, 0, 0, 0]
   expect drawn_stars(second) == [2, 3, 0, 0, 0, 0, 0]
 }

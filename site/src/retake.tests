@@ -1,9 +1,8 @@
 // Retakes, on the page. The helpers count beats from 0, and the page counts them from 1.
 import test_tabs { css, wait }
-import ./reading {
-  Silence, clarinet_since, drawn_verdicts, figures, play_through, play_to, restored, rushed, stars,
-  step_on, step_through, text_of,
-}
+import ./listening { Silence, clarinet_since }
+import ./playing { play_through, play_to, step_on, step_through }
+import ./reading { drawn_verdicts, figures, is_on_beat, restored, rushed, stars, text_of }
 import ./speaker { Speaker }
 
 with test_tabs, Speaker = Silence {}
@@ -63,7 +62,7 @@ test "beat by beat, a retake opens at once, on a note that's still held" {
   expect text_of(tab, "#points") == "155"
   expect tab.has_text(css(".review"), "Peace slipped away on beat 5. Don't wait there.")
   tab.click("Take it from beat 5")
-  expect tab.count(css(".beat.now[data-beat='4']")) == 1 and figures(tab) == "1 wait left | 40"
+  expect is_on_beat(tab, 4) and figures(tab) == "1 wait left | 40"
   expect text_of(tab, ".clarinet .now text") == "G" and clarinet_since(17) == "-"
   expect Speaker.tick.calls.size == 0
   if each(true, false) {
@@ -71,7 +70,7 @@ test "beat by beat, a retake opens at once, on a note that's still held" {
     expect text_of(tab, "#points") == "200"
   } else {
     tab.click("Start over")
-    expect tab.count(css(".beat.now[data-beat='0']")) == 1 and figures(tab) == "2 waits left | 0"
+    expect is_on_beat(tab, 0) and figures(tab) == "2 waits left | 0"
   }
 }
 

@@ -1,7 +1,7 @@
 import test_tabs { BrowserTab, becomes_true, css, open_tab, wait }
-import ./reading {
-  Silence, drawn_verdicts, play_through, play_to, restored, rushed, stars, step_through, text_of,
-}
+import ./listening { Silence }
+import ./playing { play_through, play_to, step_through }
+import ./reading { drawn_verdicts, is_on_beat, restored, rushed, stars, text_of }
 import ./speaker { Speaker }
 
 with test_tabs, Speaker = Silence {}
@@ -89,7 +89,7 @@ fn sour_beats(tab: BrowserTab) -> Int { tab.count(css(".beat.clash, .beat.alone"
 test "Escape, or leaving the window, stops the playback and leaves the review" {
   set_time_limit(120s)
   tab = step_through([3, 9])
-  expect becomes_true(10s, () => tab.count(css(".beat.now[data-beat='2']")) == 1)
+  expect becomes_true(10s, () => is_on_beat(tab, 2))
   if each(true, false) {
     tab.press("escape")
   } else {

@@ -1,5 +1,7 @@
 import test_tabs { BoundingBox, BrowserTab, css, open_tab, wait }
-import ./reading { Silence, is_in_view, play_through, play_to, step_through, step_to, text_of }
+import ./listening { Silence }
+import ./playing { play_through, play_to, step_through, step_to }
+import ./reading { is_in_view, is_on_beat, text_of }
 import ./speaker { Speaker }
 
 with test_tabs, Speaker = Silence {}
@@ -100,7 +102,7 @@ test "the sounding beat's mark stays clear of the row's label, on any screen" {
 
   // The mark rolls toward the label, and is nearest as its beat ends.
   wait(400ms)
-  expect tab.count(css(".beat.now[data-beat='3']")) == 1
+  expect is_on_beat(tab, 3)
   mark = tab.bounding_box(css(".outlook [data-beat='3']"))
   label = tab.bounding_box(css(".playhead span"))
   expect label.x + label.width < mark.x

@@ -1,7 +1,8 @@
 // What the player plays by has to be in sight, on any screen.
 import random
 import test_tabs { BrowserTab, css, open_blank_tab, wait }
-import ./reading { Silence, step_on }
+import ./listening { Silence }
+import ./playing { step_on }
 import ./speaker { Speaker }
 
 with test_tabs, Speaker = Silence {}

@@ -32,7 +32,7 @@ fn ways_to_peace(performance: Performance) -> List<Performance> {
   ways
 }
 
-// The slip in the ticket's words: strike out the ways that each choice gives up, until none is
+// The slip as README.md defines it: strike out the ways that each choice gives up, until none is
 // left.
 fn plain_slip(quarrel: Quarrel, ways: [Performance], played: Performance) -> Slip? {
   stars = outcome(quarrel, played.verdicts()).stars

@@ -1,15 +1,10 @@
 import test_tabs { wait }
 import ./keys { note_name }
-import ./reading { Silence, play_through, play_to }
+import ./listening { Silence, bassoon_since, clarinet_since, played }
+import ./playing { play_through, play_to }
 import ./sounding { Tone }
 
 with test_tabs, Speaker = Silence {}
-
-fn played() -> List<Sounding> { Speaker.play.calls.map(call => call.args.sounding) }
-
-fn spell(tones: [Tone]) -> Text {
-  tones.map(tone => if tone.is_tied { "-" } else { note_name(tone.pitch) }).join(" ")
-}
 
 fn with_octaves(tones: [Tone]) -> Text {
   tones
@@ -22,8 +17,8 @@ test "the notes that sound are the ones on the score, and a bell rings as a sigh
   tab.press("space")
   wait(20s)
   expect Speaker.tick.calls.size == 3
-  expect spell(played().filter_map(heard => heard.clarinet)) == "E C D G - F G E C A G A C D B C"
-  expect spell(played().map(heard => heard.bassoon)) == "C E G B A - E G A - E G F A G G C"
+  expect clarinet_since(0) == "E C D G - F G E C A G A C D B C"
+  expect bassoon_since(0) == "C E G B A - E G A - E G F A G G C"
   expect played().find_where(heard => heard.resolves_sigh) == 5
 }
 
@@ -41,7 +36,7 @@ test "resuming takes the beat's notes again, but not its bell" {
   wait(2s)
   tab.press("escape")
   tab.click("Resume")
-  expect spell(played().filter_map(heard => heard.clarinet)) == "E C D G - F F"
+  expect clarinet_since(0) == "E C D G - F F"
   expect played().count(heard => heard.resolves_sigh) == 1
 }
 
@@ -49,7 +44,7 @@ test "the reconciled duet plays back once by itself, with the player's own waits
   _ = play_through([4, 10])
   wait(30s)
   duet = "E C D G F - G E C A G - A C D B C"
-  expect spell(played().filter_map(heard => heard.clarinet)) == "{duet} {duet}"
+  expect clarinet_since(0) == "{duet} {duet}"
 }
 
 test "a playback that's asked for has every note, even after one that was stopped" {
@@ -59,8 +54,7 @@ test "a playback that's asked for has every note, even after one that was stoppe
   earlier = played().size
   tab.click("Play it back")
   wait(15s)
-  expect spell(played()[earlier..].filter_map(heard => heard.clarinet))
-    == "E C D G - F G E C A - G A C D B C"
+  expect clarinet_since(earlier) == "E C D G - F G E C A - G A C D B C"
 }
 
 test "a page that stutters still plays every note, in the performance and in its playback" {
@@ -78,8 +72,8 @@ test "a page that stutters still plays every note, in the performance and in its
   wait(3m)
   high = "E C D G - F G E C A - G A C D B C"
   low = "C E G B A - E G A - E G F A G G C"
-  expect spell(played().filter_map(heard => heard.clarinet)) == "{high} {high}"
-  expect spell(played().map(heard => heard.bassoon)) == "{low} {low}"
+  expect clarinet_since(0) == "{high} {high}"
+  expect bassoon_since(0) == "{low} {low}"
 }
 
 test "the notes that are judged are those that listen.py listens for, octave and all" {

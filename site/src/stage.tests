@@ -1,5 +1,7 @@
 import test_tabs { css, wait }
-import ./reading { Silence, play_through, play_to, step_to, text_of }
+import ./listening { Silence }
+import ./playing { play_through, play_to, step_to }
+import ./reading { text_of }
 import ./speaker { Speaker }
 
 with test_tabs, Speaker = Silence {}

@@ -1,8 +1,9 @@
 // Taking back a wait, on the page. The helpers count beats from 0, and the page counts them from 1.
 import test_tabs { BrowserTab, css, open_blank_tab, open_tab, wait }
+import ./listening { Silence, clarinet_since, played }
+import ./playing { play_to, step_on, step_through, step_to }
 import ./reading {
-  Silence, clarinet_since, drawn_outlook, drawn_verdicts, figures, mapped_verdicts, play_to, rushed,
-  stars, step_on, step_through, step_to, text_of,
+  drawn_outlook, drawn_verdicts, figures, is_on_beat, mapped_verdicts, rushed, stars, text_of,
 }
 import ./speaker { Speaker }
 
@@ -33,7 +34,7 @@ test "Backspace mends a tap that bounced, and everything follows at once" {
   expect tab.count(css(".outlook")) == 0 and text_of(tab, "#forecast") == "Beat 5: clash."
 
   tab.press("backspace")
-  expect waits_left(tab) == "1 wait left" and tab.count(css(".beat.now[data-beat='3']")) == 1
+  expect waits_left(tab) == "1 wait left" and is_on_beat(tab, 3)
   expect text_of(tab, ".clarinet .now text") == "G" and tab.count(css(".clarinet .now circle")) == 1
   expect drawn_verdicts(tab)[4..5] == "s" and tab.is_visible("If you wait now")
   expect text_of(tab, "#forecast") == "Beat 5: sigh, or clash if you wait."
@@ -73,7 +74,7 @@ test "taking back the wait that spoiled the sounding sigh restores it, and its b
   expect drawn_verdicts(tab)[4..5] == "s"
   tab.press("right")
   expect clarinet_since(0) == "E C D G - F" and figures(tab) == "1 wait left | 65"
-  expect Speaker.play.calls.find_where(call => call.args.sounding.resolves_sigh) == 5
+  expect played().find_where(heard => heard.resolves_sigh) == 5
 }
 
 test "each press takes back one wait, however long it's kept down, and no tap that spent nothing" {
@@ -109,7 +110,7 @@ test "Backspace does nothing in a pause, and works again after Resume" {
   expect waits_left(tab) == "1 wait left"
   tab.click("Resume")
   tab.press("backspace")
-  expect waits_left(tab) == "2 waits left" and tab.count(css(".beat.now[data-beat='3']")) == 1
+  expect waits_left(tab) == "2 waits left" and is_on_beat(tab, 3)
 }
 
 test "in a retake, a wait is taken back and spent again, and the review is left as it is" {

@@ -1,0 +1,62 @@
+// Helpers that open the page and play it. They count beats from 0.
+import test_tabs { BrowserTab, css, open_tab, wait }
+import ./reading { text_of }
+
+// Starts the first scene, which has a beat a second, and plays to the middle of `beat`.
+pub fn play_to(beat: Int) -> BrowserTab {
+  tab = open_tab("/")
+  tab.set_frame_rate(10)
+  tab.click("Start")
+  wait(3500ms + 1s * beat)
+  tab
+}
+
+// Starts a scene beat by beat, and goes on to `beat` without a wait.
+pub fn step_to(beat: Int, address: Str = "/") -> BrowserTab {
+  tab = open_tab(address)
+  tab.type("Pace", "Beat by beat")
+  tab.click("Start")
+  step_on(tab, beat, [])
+  tab
+}
+
+// Plays the first scene to its end, with a tap on each of these beats.
+pub fn play_through(taps: [Int]) -> BrowserTab {
+  tab = play_to(0)
+  for beat in 0..17 {
+    if taps.has(beat) { tab.press("space") }
+    wait(1s)
+  }
+
+  tab
+}
+
+// Plays the quarrel that's showing to its end, beat by beat, and waits wherever a cue says to.
+pub fn follow_cues(tab: BrowserTab) {
+  tab.type("Pace", "Beat by beat")
+  if not tab.is_checked("Show cues") { tab.click("Show cues") }
+  tab.click("Start")
+  for beat in 0..tab.count(css(".beat")) {
+    cue = text_of(tab, ".cue[data-beat='{beat}']")
+    waits = if cue == "wait" { 1 } else { cue.strip_prefix("wait ×")?.to_int() else 0 }
+    for _ in 0..waits { tab.press("space") }
+    tab.press("right")
+  }
+}
+
+// Goes through this many beats, beat by beat, with a tap on each that `taps` names. Both count from
+// the beat that's sounding.
+pub fn step_on(tab: BrowserTab, beats: Int, taps: [Int]) {
+  for beat in 0..beats {
+    for _ in 0..taps.count(tap => tap == beat) { tab.press("space") }
+    tab.press("right")
+  }
+}
+
+// Plays a scene to its review, beat by beat, with a tap on each of these beats.
+pub fn step_through(taps: [Int], address: Str = "/") -> BrowserTab {
+  tab = step_to(0, address: address)
+  tab.set_frame_rate(10)
+  step_on(tab, tab.count(css(".beat")), taps)
+  tab
+}
