@@ -1,4 +1,4 @@
-import test_tabs { css, open_tab, wait }
+import test_tabs { open_tab, wait }
 import ./playing { play_to }
 import ./reading { drawn_notes, drawn_verdicts, rushed, text_of }
 
@@ -23,17 +23,6 @@ test "reloading in the middle of a note starts afresh" {
   tab = play_to(1)
   tab.reload()
   expect tab.is_visible("Start") and drawn_verdicts(tab) == rushed
-}
-
-test "the score and the button fit on a phone and on a small laptop" {
-  set_time_limit(120s)
-  (width, height) = each((360, 660), (1366, 640))
-  tab = open_tab("/?scene=7")
-  tab.resize(width, height)
-  tab.click("Start")
-  button = tab.bounding_box("Hold to wait")
-  expect tab.bounding_box(css("h1")).y >= 0.0 and button.y + button.height <= F64(height)
-  expect not tab.overflows_horizontally(css("html"))
 }
 
 test "random clicks and keys break nothing" {

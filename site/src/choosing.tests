@@ -41,20 +41,6 @@ test "Usual tunes isn't offered when another seed has given the same ones" {
   expect not open_tab("/?tunes=24146").is_visible("Usual tunes")
 }
 
-test "Usual tunes appears beside New tunes, and on any screen doesn't move it" {
-  set_time_limit(120s)
-  width = each(320, 390, 700, 900, 1280)
-  tab = open_tab("/")
-  tab.resize(width, 900)
-  tab.hover("New tunes")
-  before = tab.bounding_box("New tunes")
-  tab.click("New tunes")
-  (new, usual) = (tab.bounding_box("New tunes"), tab.bounding_box("Usual tunes"))
-  expect usual.y == new.y and usual.x >= new.x + new.width
-  expect not tab.overflows_horizontally(css("html"))
-  expect new == before
-}
-
 test "Next quarrel leads to the tunes that it last had" {
   tab = step_to(0, address: "/?scene=2&tunes=4242")
   click_number(tab, 1)

@@ -1,24 +1,12 @@
-// Playing with two fingers. The first is on the big button, and the second taps the others.
-import test_tabs { BrowserTab, becomes_true, css, open_blank_tab, wait }
+// Playing by touch: double taps, and a second finger that taps while the first is on the big
+// button.
+import test_tabs { BrowserTab, becomes_true, css, wait }
 import ./listening { Silence, clarinet_since }
-import ./playing { step_on }
-import ./reading { figures, is_on_beat, stars, text_of }
+import ./playing { Screen, open_on, step_on, tap_start, upright_phone }
+import ./reading { drawn_notes, figures, is_on_beat, stars, text_of }
 import ./speaker { Speaker }
 
 with test_tabs, Speaker = Silence {}
-
-// A phone, on a scene's first beat.
-fn start_on_phone(scene: Int, pace: Str) -> BrowserTab {
-  tab = open_blank_tab()
-  tab.add_touch_screen()
-  tab.resize(390, 800)
-  tab.visit("/?scene={scene}")
-  tab.set_frame_rate(10)
-  tab.type("Pace", pace)
-  tab.tap("Start")
-  expect becomes_true(4s, () => is_on_beat(tab, 0))
-  tab
-}
 
 fn hold(tab: BrowserTab) { tab.finger_down("Hold to wait", 100.0, 30.0) }
 
@@ -31,7 +19,8 @@ fn tap_too(tab: BrowserTab, button: Str) {
 
 test "a hold goes on through a second finger's taps on Next beat, and the review stays" {
   set_time_limit(120s)
-  tab = start_on_phone(1, "Beat by beat")
+  tab = open_on(upright_phone, 1)
+  tap_start(tab)
   for _ in 0..3 { tab.tap("Next beat") }
   hold(tab)
   for _ in 0..2 { tap_too(tab, "Next beat") }
@@ -46,7 +35,8 @@ test "a hold goes on through a second finger's taps on Next beat, and the review
 
 test "a second finger pauses, which ends the hold" {
   set_time_limit(120s)
-  tab = start_on_phone(7, "Normal")
+  tab = open_on(upright_phone, 7, pace: :normal)
+  tap_start(tab)
   hold(tab)
   tap_too(tab, "Pause")
   expect tab.is_visible("Resume") and text_of(tab, "#waits") == "9 waits left"
@@ -59,7 +49,8 @@ test "a second finger pauses, which ends the hold" {
 
 test "a second finger starts over once, which ends the hold" {
   set_time_limit(120s)
-  tab = start_on_phone(7, "Normal")
+  tab = open_on(upright_phone, 7, pace: :normal)
+  tap_start(tab)
   hold(tab)
   tap_too(tab, "Start over")
   expect tab.is_visible("Starting in 3")
@@ -82,7 +73,8 @@ fn tap_with(tab: BrowserTab, button: Str, overlap: Overlap) {
 test "a tap on a button beside the big one acts once, however it overlaps a hold" {
   set_time_limit(120s)
   button = each("Next beat", "Pause", "Start over")
-  tab = start_on_phone(1, if button == "Next beat" { "Beat by beat" } else { "Normal" })
+  tab = open_on(upright_phone, 1, pace: if button == "Next beat" { :stepwise } else { :normal })
+  tap_start(tab)
   hushes = Speaker.hush.calls.size
   tap_with(tab, button, Overlap.all[each(0..Overlap.all.size)])
   expect tab.count(css(".held")) == 0
@@ -95,7 +87,8 @@ test "a tap on a button beside the big one acts once, however it overlaps a hold
 
 test "a second finger that slides off a button, or onto it, doesn't press it" {
   set_time_limit(120s)
-  tab = start_on_phone(1, "Beat by beat")
+  tab = open_on(upright_phone, 1)
+  tap_start(tab)
   hold(tab)
   touch(tab, "Next beat")
   tab.finger_move("Next beat", 20.0, -100.0, finger: 2)
@@ -109,7 +102,8 @@ test "a second finger that slides off a button, or onto it, doesn't press it" {
 test "a finger that lifts presses nothing that has appeared under it" {
   set_time_limit(120s)
   (button, key) = each(("Hold to wait", "escape"), ("Take back a wait", "right"))
-  tab = start_on_phone(1, "Beat by beat")
+  tab = open_on(upright_phone, 1)
+  tap_start(tab)
   step_on(tab, 16, [])
   tab.finger_down(button, 70.0, 20.0)
   tab.press(key)
@@ -119,14 +113,16 @@ test "a finger that lifts presses nothing that has appeared under it" {
 
 test "a double tap on Pause stays paused, though Resume comes under it" {
   set_time_limit(120s)
-  tab = start_on_phone(1, "Normal")
+  tab = open_on(upright_phone, 1, pace: :normal)
+  tap_start(tab)
   double_tap(tab, "Pause")
   expect tab.is_visible("Resume")
 }
 
 test "a double tap on Resume spends a wait, which can be taken back" {
   set_time_limit(120s)
-  tab = start_on_phone(1, "Beat by beat")
+  tab = open_on(upright_phone, 1)
+  tap_start(tab)
   tab.press("escape")
   double_tap(tab, "Resume")
   expect text_of(tab, "#waits") == "1 wait left"
@@ -134,7 +130,20 @@ test "a double tap on Resume spends a wait, which can be taken back" {
   expect text_of(tab, "#waits") == "2 waits left"
 }
 
-fn double_tap(tab: BrowserTab, button: Str) {
+test "two taps on one spot deal new tunes twice, and only to that quarrel" {
+  set_time_limit(120s)
+  tab = open_on(Screen { ..upright_phone, has_touch: false }, 2)
+  tab.hover("New tunes")
+  var tunes = Set.of([drawn_notes(tab, "clarinet")])
+  double_tap(tab, "New tunes", after_each: () => { tunes.add(drawn_notes(tab, "clarinet")) })
+  expect tunes.size == 3 and tab.is_visible("Usual tunes")
+  tab.click(css(".scene:first-child"))
+  expect tab.address() == "/?scene=1&tunes=11"
+  expect drawn_notes(tab, "clarinet") == "E C D G F G E C A G A C D B C"
+}
+
+// Both taps land where the button was at first, whatever has come there since.
+fn double_tap(tab: BrowserTab, button: Str, after_each: fn() = do_nothing) {
   (box, page) = (tab.bounding_box(button), tab.bounding_box(css("main")))
   for _ in 0..2 {
     tab.finger_down(
@@ -143,5 +152,8 @@ fn double_tap(tab: BrowserTab, button: Str) {
       box.y + box.height / 2.0 - page.y,
     )
     tab.finger_up()
+    after_each()
   }
 }
+
+fn do_nothing() {}

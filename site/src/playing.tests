@@ -1,6 +1,7 @@
 // Helpers that open the page and play it. They count beats from 0.
-import test_tabs { BrowserTab, css, open_tab, wait }
-import ./reading { text_of }
+import test_tabs { BrowserTab, becomes_true, css, open_blank_tab, open_tab, wait }
+import ./reading { is_on_beat, text_of }
+import ./settings { Pace }
 
 // Starts the first scene, which has a beat a second, and plays to the middle of `beat`.
 pub fn play_to(beat: Int) -> BrowserTab {
@@ -59,4 +60,27 @@ pub fn step_through(taps: [Int], address: Str = "/") -> BrowserTab {
   tab.set_frame_rate(10)
   step_on(tab, tab.count(css(".beat")), taps)
   tab
+}
+
+pub data Screen { width: Int, height: Int, has_touch: Bool = false }
+
+pub const laptop = Screen { width: 1280, height: 800 }
+pub const upright_phone = Screen { width: 390, height: 800, has_touch: true }
+pub const sideways_phone = Screen { width: 844, height: 390, has_touch: true }
+
+// The pace is saved beforehand, since choosing it would scroll to the options.
+pub fn open_on(screen: Screen, scene: Int, pace: Pace = :stepwise) -> BrowserTab {
+  tab = open_blank_tab()
+  if screen.has_touch { tab.add_touch_screen() }
+  tab.resize(screen.width, screen.height)
+  tab.store(:local, "settings", "\{\"pace\":\"{pace.name}\"}")
+  tab.visit("/?scene={scene}")
+  tab.set_frame_rate(10)
+  tab
+}
+
+// Taps Start, and lets any count-in go by.
+pub fn tap_start(tab: BrowserTab) {
+  tab.tap("Start")
+  expect becomes_true(4s, () => is_on_beat(tab, 0))
 }

@@ -1,41 +1,34 @@
-// What the player plays by has to be in sight, on any screen.
+// What has to fit on the screen, and stay in its place.
 import random
-import test_tabs { BrowserTab, css, open_blank_tab, wait }
+import test_tabs { BrowserTab, css, wait }
 import ./listening { Silence }
-import ./playing { step_on }
+import ./playing { Screen, laptop, open_on, sideways_phone, step_on, upright_phone }
 import ./speaker { Speaker }
 
 with test_tabs, Speaker = Silence {}
 
-data Screen { width: Int, height: Int, has_touch: Bool = false }
-
-const upright_phone = Screen { width: 390, height: 800, has_touch: true }
-const sideways_phone = Screen { width: 844, height: 390, has_touch: true }
-
-// The pace is saved beforehand, since choosing it would scroll to the options.
-fn open_on(screen: Screen, scene: Int) -> BrowserTab {
-  tab = open_blank_tab()
-  if screen.has_touch { tab.add_touch_screen() }
-  tab.resize(screen.width, screen.height)
-  tab.store(:local, "settings", `{"pace":"stepwise"}`)
-  tab.visit("/?scene={scene}")
-  tab.set_frame_rate(10)
-  tab
-}
-
-fn expect_in_sight(tab: BrowserTab, screen: Screen) {
-  boxes = tab.bounding_boxes(css(".score, .big, #waits"))
-  expect boxes.size == 3
-  for box in boxes {
-    expect 0.0 <= box.y and box.y + box.height <= F64(screen.height)
+fn expect_on_screen(tab: BrowserTab, screen: Screen, selector: Str, top: F64 = 0.0) {
+  for box in tab.bounding_boxes(css(selector)) {
+    expect top <= box.y and box.y + box.height <= top + F64(screen.height)
     expect 0.0 <= box.x and box.x + box.width <= F64(screen.width)
   }
+}
 
+// The first screen is what shows while the page isn't scrolled.
+fn expect_on_first_screen(tab: BrowserTab, screen: Screen, selector: Str) {
+  expect_on_screen(tab, screen, selector, top: tab.bounding_box(css("main")).y)
+}
+
+// These are what the player plays by.
+fn expect_in_sight(tab: BrowserTab, screen: Screen) {
+  essentials = ".score, .big, #waits"
+  expect tab.bounding_boxes(css(essentials)).size == 3
+  expect_on_screen(tab, screen, essentials)
   expect_no_overlap(tab)
 }
 
-fn expect_no_overlap(tab: BrowserTab) {
-  boxes = tab.bounding_boxes(css("button, footer label, .figure > *, .score"))
+fn expect_no_overlap(tab: BrowserTab, selector: Str = "button, footer label, .figure > *, .score") {
+  boxes = tab.bounding_boxes(css(selector))
   for index, box in boxes {
     for earlier in boxes[..index] { expect not box.overlaps(earlier) }
   }
@@ -75,7 +68,7 @@ test "they're in sight on a phone that's turned sideways before Start" {
 test "they're in sight in a window of any size, and no control covers another" {
   set_time_limit(120s)
   var rng = random.new(each(0..3))
-  tab = open_on(Screen { width: 1280, height: 800 }, 7)
+  tab = open_on(laptop, 7)
   tab.click("New tunes")
   for next in ["Start", "Start over"] {
     for _ in 0..25 {
@@ -124,8 +117,72 @@ test "on a sideways phone, a pause and the widest review fit, and their buttons 
   tab.click("Start over")
   step_on(tab, 17, [3, 9])
   tab.press_in("Beat to take it from", "end")
-  buttons = tab.bounding_boxes(css(".review button"))
-  expect buttons.size == 4 and buttons.all(box => box.y + box.height <= F64(screen.height))
-  expect tab.bounding_box(css(".score")).y >= 0.0
+  expect tab.bounding_boxes(css(".review button")).size == 4
+  expect_on_screen(tab, screen, ".score, .review button")
   expect_no_overlap(tab)
+}
+
+test "the score and the button fit on a phone and on a small laptop" {
+  set_time_limit(120s)
+  screen = each(Screen { width: 360, height: 660 }, Screen { width: 1366, height: 640 })
+  tab = open_on(screen, 7, pace: :normal)
+  tab.click("Start")
+  expect_on_screen(tab, screen, "h1, .score, .wait")
+  expect not tab.overflows_horizontally(css("html"))
+}
+
+type Desk = start | lead_in | pause | loss | two_stars
+
+// Each is the fullest of its kind: the pause and the reviews have a slip, and the loss has lone
+// beats.
+fn fill_desk(tab: BrowserTab, desk: Desk) {
+  if desk == :start { return }
+
+  tab.click("Start")
+  step_on(tab, if desk == :pause { 12 } else { 17 }, if desk == :two_stars { [3, 10] } else { [3] })
+  if desk == :pause { tab.press("escape") }
+  if desk == :lead_in {
+    tab.type("Pace", "Normal")
+    tab.click("Take it from beat 11")
+  }
+}
+
+test "the score, its map and every button of the desk fit on the first screen" {
+  set_time_limit(120s)
+  screen = each(upright_phone, laptop)
+  tab = open_on(screen, 1)
+  fill_desk(tab, Desk.all[each(0..5)])
+  expect_on_first_screen(tab, screen, ".score, .desk button")
+  expect not tab.overflows_horizontally(css("html"))
+}
+
+test "the button that takes back a wait is on the first screen, and covers nothing" {
+  set_time_limit(120s)
+  screen = Screen { width: each(390, 700, 850, 1280), height: 800 }
+  tab = open_on(screen, 7, pace: :normal)
+  tab.click("Start")
+  expect_on_first_screen(tab, screen, ".take-back")
+  expect_no_overlap(tab, selector: ".take-back, .middle button, .figure, footer > *")
+}
+
+test "on a phone, New tunes stays still when it's tapped, whatever was on the desk" {
+  set_time_limit(120s)
+  tab = open_on(Screen { ..upright_phone, width: each(320, 390) }, 1)
+  fill_desk(tab, Desk.all[each(0..5)])
+  tab.hover("New tunes")
+  before = tab.bounding_box("New tunes")
+  tab.click("New tunes")
+  expect tab.is_visible("Usual tunes") and tab.bounding_box("New tunes") == before
+}
+
+test "Usual tunes appears beside New tunes, and on any screen doesn't move it" {
+  set_time_limit(120s)
+  tab = open_on(Screen { width: each(320, 390, 700, 900, 1280), height: 900 }, 1)
+  tab.hover("New tunes")
+  before = tab.bounding_box("New tunes")
+  tab.click("New tunes")
+  (new, usual) = (tab.bounding_box("New tunes"), tab.bounding_box("Usual tunes"))
+  expect usual.y == new.y and usual.x >= new.x + new.width
+  expect not tab.overflows_horizontally(css("html"))
+  expect new == before
 }

@@ -1,7 +1,9 @@
 // Taking back a wait, on the page. The helpers count beats from 0, and the page counts them from 1.
-import test_tabs { BrowserTab, css, open_blank_tab, open_tab, wait }
+import test_tabs { BrowserTab, css, open_tab, wait }
 import ./listening { Silence, clarinet_since, played }
-import ./playing { play_to, step_on, step_through, step_to }
+import ./playing {
+  Screen, laptop, open_on, play_to, step_on, step_through, step_to, tap_start, upright_phone,
+}
 import ./reading {
   drawn_outlook, drawn_verdicts, figures, is_on_beat, mapped_verdicts, rushed, stars, text_of,
 }
@@ -167,21 +169,10 @@ test "a lead-in plays the waits that were kept, whatever Backspace does" {
   expect clarinet_since(17) == "E C D G - F"
 }
 
-// The first scene, on its first beat.
-fn open_touch_screen(width: Int) -> BrowserTab {
-  tab = open_blank_tab()
-  tab.add_touch_screen()
-  tab.resize(width, 800)
-  tab.visit("/")
-  tab.set_frame_rate(10)
-  tab.type("Pace", "Beat by beat")
-  tab.tap("Start")
-  tab
-}
-
 test "the button is lit while there's a wait to take back, and the big one stays where it is" {
   set_time_limit(120s)
-  tab = open_touch_screen(each(390, 1280))
+  tab = open_on(each(upright_phone, Screen { ..laptop, has_touch: true }), 1)
+  tap_start(tab)
   tab.set_reduced_motion(true)
   place = tab.bounding_box("Hold to wait")
   for _ in 0..3 {
@@ -200,7 +191,8 @@ test "the button is lit while there's a wait to take back, and the big one stays
 
 test "a second finger takes back a wait while the first holds the big button" {
   set_time_limit(120s)
-  tab = open_touch_screen(390)
+  tab = open_on(upright_phone, 1)
+  tap_start(tab)
   tab.finger_down("Hold to wait", 100.0, 30.0)
   expect waits_left(tab) == "1 wait left"
   tab.finger_down(button, 40.0, 15.0, finger: 2)
