@@ -4,9 +4,9 @@ import sys
 import unittest
 
 sys.dont_write_bytecode = True
-from listen import peak, transcribe
-from recording import record
-from silence import hurry_to
+from harness.hearing import peak, transcribe
+from harness.moves import hurry_to
+from harness.recording import record
 
 
 class Retake(unittest.TestCase):

@@ -5,8 +5,9 @@ import sys
 import unittest
 
 sys.dont_write_bytecode = True
-from listen import FIRST_BEAT, START, click, excerpt, peak, press, strength
-from recording import SAMPLE_RATE, record
+from harness.hearing import excerpt, peak, strength
+from harness.moves import FIRST_BEAT, START, click, hurry_to, press
+from harness.recording import SAMPLE_RATE, record
 
 FAINT = 0.001
 
@@ -17,13 +18,6 @@ BELL = 89
 def seconds_to_silence(sound, start, level=FAINT):
     last = max(index for side in sound for index, sample in enumerate(side) if abs(sample) > level)
     return last / SAMPLE_RATE - start
-
-
-def hurry_to(beat, waits=()):
-    """Steps to a beat, which begins at `beat` tenths of a second."""
-    steps = [((passed + 1) / 10, "press", "ArrowRight") for passed in range(beat)]
-    taps = [(waited / 10 + 0.04, "press", " ") for waited in waits]
-    return [(0, "pace", "stepwise"), START, *sorted(steps + taps)]
 
 
 def bell_strength(sound, at):
@@ -45,7 +39,7 @@ class Silence(unittest.TestCase):
         # Each is the moves that lead up to a bell, and the time at which it rings.
         playing = [*hurry_to(5, waits=[3]), (0.5, "pace", "normal")], 0.5
         playback = [*hurry_to(17, waits=[3, 9]), (1.8, "pace", "normal")], 1.7 + (4 + 5) * 60 / 104
-        buttons = ["Sound", "Pause", "Start over", "New tunes", "How to play", "2★★★"]
+        buttons = ["Sound", "Pause", "Start over", "New tunes", "How to play", "Who Leads"]
         stops = [
             *[(playing, ("click", name)) for name in buttons],
             *[(playback, ("click", name)) for name in ["Stop playback", "Try again", "Next quarrel"]],
@@ -65,7 +59,7 @@ class Silence(unittest.TestCase):
 
     def test_a_bell_dies_away_with_notes_that_nothing_follows(self):
         def silence_after(beat):
-            sound = record(4, [(0, "click", "7★★★"), *hurry_to(beat)], has_hall=False)
+            sound = record(4, [(0, "click", "The Last Word"), *hurry_to(beat)], has_hall=False)
             return seconds_to_silence(sound, beat / 10)
 
         # The last scene has the shortest notes, and its first sigh resolves on beat 14.

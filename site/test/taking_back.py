@@ -5,8 +5,9 @@ import sys
 import unittest
 
 sys.dont_write_bytecode = True
-from listen import BASSOON, DUET, START, beats_with_a_bell, click, press, transcribe
-from recording import record
+from harness.hearing import BASSOON, DUET, beats_with_a_bell, transcribe
+from harness.moves import START, click, press
+from harness.recording import record
 
 
 class TakingBack(unittest.TestCase):

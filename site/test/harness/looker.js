@@ -1,14 +1,5 @@
-// looking.py runs this in the page. It makes moves, and measures a screenshot where the elements are.
+// looking.py runs this in the page. It measures a screenshot where the elements are.
 {
-  const settle = () => scheduler.postTask(() => {}, { priority: "background" });
-
-  const press = async key => {
-    for (const type of ["keydown", "keyup"]) {
-      document.querySelector("main").dispatchEvent(new KeyboardEvent(type, { key, bubbles: true }));
-    }
-    await settle();
-  };
-
   // Gives a function that lists the luminances within a box, as WCAG defines them.
   const read = async png => {
     const picture = await createImageBitmap(new Blob([Uint8Array.from(atob(png), byte => byte.charCodeAt(0))]));
@@ -28,24 +19,6 @@
   const background = pixels => pixels.toSorted((one, other) => one - other)[pixels.length >> 1];
 
   window.looker = {
-    async pace(name) {
-      const select = document.querySelector("select");
-      select.value = name;
-      select.dispatchEvent(new Event("change", { bubbles: true }));
-      await settle();
-    },
-    async click(name) {
-      const nameOf = button => button.ariaLabel ?? (button.title || button.textContent);
-      [...document.querySelectorAll("button")].find(button => nameOf(button) === name).click();
-      await settle();
-    },
-    // Beats count from 1.
-    async play(beats, waits) {
-      for (let beat = 1; beat <= beats; beat++) {
-        if (waits.includes(beat)) await press(" ");
-        await press("ArrowRight");
-      }
-    },
     // For each row of stars, how many are filled in.
     async solidStars(png, selector) {
       const pixelsIn = await read(png);
