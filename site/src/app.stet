@@ -1,4 +1,5 @@
 import ./controls { Controls }
+import ./cues
 import ./game
 import ./options { Options }
 import ./program { Program, SceneTitle }
@@ -6,12 +7,13 @@ import ./review { Picker }
 import ./score { Legend, Score, show_score }
 import ./speaker { Speaker, Synthesizer }
 import ./stage { Stage }
+import ./tunes
 
 with Speaker = Synthesizer {}
 
 // A phone's height also changes as it's scrolled, so only a new width counts as turning it.
 task show_score_afresh {
-  restart on game.scene_index
+  restart on tunes.scene_index
 
   loop {
     show_score()
@@ -21,8 +23,6 @@ task show_score_afresh {
 }
 
 view Page() {
-  live cues: List<Int> = if game.shows_cues { game.quarrel.original.waits_by_note() } else { [] }
-
   <main
     class="light"
     on.keydown={controls.key_down(event)}
@@ -36,12 +36,12 @@ view Page() {
     <Stage/>
     // With the key, another quarrel's score opens at its first note.
     <Score
-      key={game.quarrel}
+      key={tunes.quarrel}
       performance={game.performance}
-      meter={game.scene.recipe.meter}
+      meter={tunes.scene.recipe.meter}
       beat={if game.is_rolling { game.beat } else { none }}
       pulse={game.pulse}
-      cues={@cues}
+      cues={cues.waits_by_note}
       slip={game.told_slip?.beat}
       picked={game.picked}
       on.pick={game.pick(value)}

@@ -5,6 +5,7 @@ import ./game
 import ./review { Retake, Review }
 import ./score { show_score }
 import ./scoring { points, settled }
+import ./tunes
 
 // These keys work wherever the focus is, so that a stray click can't take one away from the player.
 pub fn key_down(event: KeyEvent) {
@@ -65,7 +66,7 @@ pub view Controls() {
     if game.phase == :playing { <TakeBack/> }
     <div class="figure">
       <strong id="points">{points(settled(game.performance))}</strong>
-      <span id="par">"points · {points(game.quarrel.original_verdicts())} to match"</span>
+      <span id="par">"points · {points(tunes.quarrel.original_verdicts())} to match"</span>
     </div>
   </div>
 }
@@ -75,7 +76,7 @@ view Waits() {
 
   <div class="figure">
     <div class="tokens" aria-hidden="true">
-      for token in 0..game.quarrel.waits() {
+      for token in 0..tunes.quarrel.waits() {
         // A fermata, which is the sign for holding a note.
         <svg viewBox="-16 -16 32 32" class.spent={token >= @left}>
           <circle class="coin" r="15"/>

@@ -1,25 +1,22 @@
 // The state of the game, and the moves that change it.
-import router
-import storage
-import ./composer { compose }
+import ./bests
+import ./cues
 import ./harmony { is_peaceful }
 import ./performance { Performance }
-import ./progress { Progress, read_progress }
 import ./pulse { Pulse, Tempo }
 import ./scenes { Scene, scenes }
-import ./scoring { StarCount, outcome }
+import ./scoring { outcome }
 import ./settings { Pace }
 import ./slip { slip_so_far }
 import ./sounding { Sounding, sounding_at }
 import ./speaker { Speaker }
+import ./tunes
 
 pub type Phase = ready | playing | paused | over | replaying
 
 // A key or a pointer that's holding the button down.
 pub type Grip = key(Text) | pointer(Int)
 
-// Everyone starts with the same tunes.
-const house_seed = 11
 const count_in: u8 = 3
 const lead_in: u8 = 4
 
@@ -32,17 +29,7 @@ claim every scene in scenes {
     and (every pace: Pace { Tempo.of(playing_tempo(scene, pace)) is not none })
 }
 
-pub var scene_index = (number_in_address("scene") else 1).clamp(1, scenes.size) - 1
-pub live scene = scenes[@scene_index]
-
-// Each scene has a seed of its own, which only change_tunes changes.
-var seeds = List.filled_by(scenes.size, index => {
-  if index == @scene_index { number_in_address("tunes") else house_seed } else { house_seed }
-})
-
-live seed = @seeds[@scene_index]
-pub live quarrel = compose(@scene.recipe, @seed)
-pub var performance = Performance(@quarrel)
+pub var performance = Performance(tunes.quarrel)
 pub var phase = Phase.ready
 
 // The playhead is on `beat`, and the pulse says how far through it. It only has a beat of its own
@@ -56,23 +43,16 @@ pub var picked: Int? = none
 
 var grips = Set<Grip>()
 
-live saved = storage.slot("progress", Progress {}, from_text: read_progress)
-
-pub var shows_cues = is_learning()
-var has_set_cues = false
-
-// Stars are judged against `quarrel`, so the performance has to be of that one, and whole.
-tested claim @performance.bassoon == @quarrel.bassoon
-  and @performance.clarinet.notes == @quarrel.original.notes
+// Stars are judged against the quarrel that's showing, so the performance has to be of that one,
+// and whole.
+tested claim @performance.bassoon == tunes.quarrel.bassoon
+  and @performance.clarinet.notes == tunes.quarrel.original.notes
 
 tested claim @performance.is_over() == (@phase is :over | :replaying)
 
 tested claim if @picked is some(from) {
   @performance.is_over() and 0 <= from < @performance.clarinet.beats()
 }
-
-// Another seed can give the usual tunes too.
-pub live has_usual_tunes = @seed == house_seed or @quarrel == compose(@scene.recipe, house_seed)
 
 pub live is_holding = @grips.size > 0
 pub live is_rolling = @phase is :playing | :paused | :replaying
@@ -88,7 +68,7 @@ pub live heard = if @is_sounding and not @performance.is_counting_in() {
 
 // The views only learn of a slip from here, so none of them can give it away during play.
 pub live told_slip = if @phase is :paused | :over | :replaying {
-  slip_so_far(@quarrel, @performance)
+  slip_so_far(tunes.quarrel, @performance)
 } else {
   none
 }
@@ -96,9 +76,9 @@ pub live told_slip = if @phase is :paused | :over | :replaying {
 pub live retake_beat: Int? = if @picked is none { @told_slip?.beat } else { @picked }
 
 live tempo = if @phase == :replaying {
-  playback_tempo(@scene)
+  playback_tempo(tunes.scene)
 } else {
-  playing_tempo(@scene, settings.pace)
+  playing_tempo(tunes.scene, settings.pace)
 }
 
 live beat_seconds = 60.0 / @tempo
@@ -107,41 +87,28 @@ fn playing_tempo(of: Scene, pace: Pace) -> F64 { F64(of.tempo) * pace.speed }
 
 fn playback_tempo(of: Scene) -> F64 { F64(of.tempo + playback_haste) }
 
-pub fn best_stars(index: Int) -> StarCount { @saved.value.stars(index) }
-
-// The first scene opens with its cues showing, until the player has won a star there.
-fn is_learning() -> Bool { @scene_index == 0 and best_stars(0) == 0 }
-
-pub fn toggle_cues() {
-  @shows_cues = not @shows_cues
-  @has_set_cues = true
+pub fn choose(scene_index: Int) {
+  tunes.choose(scene_index)
+  open_quarrel()
 }
 
-fn number_in_address(name: Str) -> Int? { (try router.query(name)).to_int() }
-
-// The address names the quarrel, so that it outlasts a reload and can be sent to a friend.
-pub fn choose(index: Int) {
-  Speaker.hush()
-  @scene_index = index
-  @performance = Performance(@quarrel)
-  @picked = none
-  if not @has_set_cues { @shows_cues = is_learning() }
-  enter(:ready)
-  router.replace("?scene={index + 1}&tunes={@seed}")
-}
-
-fn change_tunes(new_seed: Int) {
-  @seeds[@scene_index] = new_seed
-  choose(@scene_index)
-}
-
-// Two seeds can give the same short tune.
 pub fn deal_new_tunes() {
-  before = @quarrel
-  while @quarrel == before { change_tunes(Random.below(1_000_000)) }
+  tunes.deal_new()
+  open_quarrel()
 }
 
-pub fn restore_usual_tunes() { change_tunes(house_seed) }
+pub fn restore_usual_tunes() {
+  tunes.restore_usual()
+  open_quarrel()
+}
+
+fn open_quarrel() {
+  Speaker.hush()
+  @performance = Performance(tunes.quarrel)
+  @picked = none
+  cues.open_quarrel()
+  enter(:ready)
+}
 
 pub fn start() { retake(0) }
 
@@ -213,7 +180,7 @@ pub fn step() {
 fn next_beat() {
   if @phase == :playing { @performance.advance(@is_holding) } else { @playback_beat += 1 }
 
-  if @beat < @quarrel.bassoon.size {
+  if @beat < tunes.quarrel.bassoon.size {
     sound_beat()
   } else if @phase == :playing {
     finish()
@@ -223,9 +190,7 @@ fn next_beat() {
 }
 
 fn finish() {
-  index = @scene_index
-  stars = outcome(@quarrel, @performance.verdicts()).stars
-  @saved.change(it => it.record(index, stars))
+  bests.record(tunes.scene_index, outcome(tunes.quarrel, @performance.verdicts()).stars)
   if @is_reconciled { replay(beats_of_silence: 4) } else { enter(:over) }
 }
 

@@ -1,4 +1,5 @@
 // The row of options at the foot of the page.
+import ./cues
 import ./game
 import ./help { Help }
 import ./program { Tunes }
@@ -23,12 +24,7 @@ pub view Options() {
       </select>
     </label>
     <label>
-      <input
-        type="checkbox"
-        role="switch"
-        checked={game.shows_cues}
-        on.change={game.toggle_cues()}
-      />
+      <input type="checkbox" role="switch" checked={cues.are_shown} on.change={cues.toggle()}/>
       "Show cues"
     </label>
     <label>

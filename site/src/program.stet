@@ -1,8 +1,10 @@
 // The concert program, from which the player picks a quarrel.
 import icons { Icon }
+import ./bests
 import ./game
 import ./review { Stars }
 import ./scenes { scenes }
+import ./tunes
 
 pub view Program() {
   <nav aria-label="Quarrels">
@@ -10,11 +12,11 @@ pub view Program() {
       <button
         class="plain scene"
         title={scene.title}
-        aria-current={index == game.scene_index}
+        aria-current={index == tunes.scene_index}
         on.click={game.choose(index)}
       >
         <span>{index + 1}</span>
-        <Stars count={game.best_stars(index)}/>
+        <Stars count={bests.stars(index)}/>
       </button>
     }
   </nav>
@@ -22,7 +24,7 @@ pub view Program() {
 
 pub view SceneTitle() {
   <p id="scene">
-    "No. {game.scene_index + 1}, " <b>{game.scene.title}</b> ", in {game.scene.recipe.key.title}"
+    "No. {tunes.scene_index + 1}, " <b>{tunes.scene.title}</b> ", in {tunes.scene.recipe.key.title}"
   </p>
 }
 
@@ -31,7 +33,7 @@ pub view Tunes() {
     <button class="ghost small" on.click={game.deal_new_tunes()}>
       <Icon name={icons.dices}/>"New tunes"
     </button>
-    if not game.has_usual_tunes {
+    if not tunes.are_usual {
       <button class="ghost small usual" on.click={game.restore_usual_tunes()}>
         <Icon name={icons.undo_2}/>"Usual tunes"
       </button>

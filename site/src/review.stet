@@ -5,10 +5,11 @@ import ./harmony { Verdict }
 import ./scenes { scenes }
 import ./score { bring_into_view }
 import ./scoring { StarCount, outcome }
+import ./tunes
 
 pub view Review() {
   live verdicts = game.performance.verdicts()
-  live ending = outcome(game.quarrel, @verdicts)
+  live ending = outcome(tunes.quarrel, @verdicts)
   live advice = game.told_slip.map(slip => slip.advice()) else "Bravo!"
 
   // No button takes the focus here, or a late press of Space would skip the review.
@@ -73,8 +74,8 @@ pub view Picker() {
 }
 
 view Onward() {
-  if game.scene_index + 1 < scenes.size {
-    <button class="primary" on.click={game.choose(game.scene_index + 1)}>"Next quarrel"</button>
+  if tunes.scene_index + 1 < scenes.size {
+    <button class="primary" on.click={game.choose(tunes.scene_index + 1)}>"Next quarrel"</button>
   } else {
     <button class="primary" on.click={game.deal_new_tunes()}>"Encore"</button>
   }

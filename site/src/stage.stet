@@ -2,6 +2,7 @@
 import ./game
 import ./puppets { Mood, Puppets }
 import ./sounding { Sounding }
+import ./tunes
 
 data Acting { mood: Mood, words: Text = "" }
 
@@ -18,7 +19,7 @@ const interruptions: List<Text> = [
 
 // The bassoon's acting, and then the clarinet's.
 fn acting() -> (Acting, Acting) {
-  scene = game.scene
+  scene = tunes.scene
   if game.is_reconciled { return both(:fond, scene.confession, scene.reply) }
   if game.heard is some(heard) { return reaction(heard, game.beat) }
   if game.performance.is_over() {
