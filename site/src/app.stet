@@ -1,7 +1,10 @@
 import ./controls { Controls }
 import ./cues
 import ./game
+import ./holding
+import ./metronome
 import ./options { Options }
+import ./pick
 import ./program { Program, SceneTitle }
 import ./review { Picker }
 import ./score { Legend, Score, show_score }
@@ -27,7 +30,7 @@ view Page() {
     class="light"
     on.keydown={controls.key_down(event)}
     on.keyup={controls.key_up(event)}
-    on.contextmenu={game.release_keys()}
+    on.contextmenu={holding.menu_opens()}
   >
     <header>
       <div><h1>"Let Me Finish"</h1><SceneTitle/></div>
@@ -40,11 +43,11 @@ view Page() {
       performance={game.performance}
       meter={tunes.scene.recipe.meter}
       beat={if game.is_rolling { game.beat } else { none }}
-      pulse={game.pulse}
+      pulse={metronome.pulse}
       cues={cues.waits_by_note}
       slip={game.told_slip?.beat}
-      picked={game.picked}
-      on.pick={game.pick(value)}
+      picked={pick.beat}
+      on.pick={pick.choose(value)}
     >
       if game.phase == :ready {
         <p class="premise">

@@ -2,6 +2,7 @@
 import browser
 import icons { Icon }
 import ./game
+import ./holding
 import ./review { Retake, Review }
 import ./score { show_score }
 import ./scoring { points, settled }
@@ -26,7 +27,7 @@ pub fn key_down(event: KeyEvent) {
 
 pub fn key_up(event: KeyEvent) {
   if game.phase == :playing and event.key == " " { event.prevent_default() }
-  game.release(:key(event.key))
+  holding.let_go(:key(event.key))
 }
 
 fn grip_key(event: KeyEvent) {
@@ -134,7 +135,7 @@ view WaitButton() {
   // A screen reader or a voice command sends a click, with no press before it.
   fn tap() {
     game.press(:key("click"))
-    game.release(:key("click"))
+    holding.let_go(:key("click"))
   }
 
   fn start_over() {
@@ -150,15 +151,15 @@ view WaitButton() {
   // no click, which would go to whatever had taken the button's place.
   <button
     class="plain big wait"
-    class.held={game.is_holding}
+    class.held={holding.is_on}
     class.idle={not game.performance.can_wait()}
     aria-label="Hold to wait"
     autofocus
     on.mount={show_score()}
     on.pointerdown={if event.button == 0 { game.press(:pointer(event.id)) }}
     on.pointermove={}
-    on.pointerup={game.release(:pointer(event.id))}
-    on.pointercancel={game.release(:pointer(event.id))}
+    on.pointerup={holding.let_go(:pointer(event.id))}
+    on.pointercancel={holding.let_go(:pointer(event.id))}
     on.touchstart={event.prevent_default()}
     on.contextmenu={keep_menu_shut(event)}
     on.keydown.enter={grip_key(event)}

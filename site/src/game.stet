@@ -1,47 +1,24 @@
-// The state of the game, and the moves that change it.
+// The performance and its phase, and the moves that change them. Each other kind of state has a
+// file of its own, which these moves keep in step.
 import ./bests
 import ./cues
 import ./harmony { is_peaceful }
+import ./holding { Grip }
+import ./metronome
 import ./performance { Performance }
-import ./pulse { Pulse, Tempo }
-import ./scenes { Scene, scenes }
+import ./pick
+import ./playback
 import ./scoring { outcome }
-import ./settings { Pace }
+import ./settings
 import ./slip { slip_so_far }
-import ./sounding { Sounding, sounding_at }
-import ./speaker { Speaker }
+import ./sound
+import ./sounding { sounding_at }
 import ./tunes
 
 pub type Phase = ready | playing | paused | over | replaying
 
-// A key or a pointer that's holding the button down.
-pub type Grip = key(Text) | pointer(Int)
-
-const count_in: u8 = 3
-const lead_in: u8 = 4
-
-// With nothing to react to, a playback can go this many beats a minute faster.
-const playback_haste = 44
-
-// The pulse's claims hold for each scene, at any pace and in its playback.
-claim every scene in scenes {
-  Tempo.of(playback_tempo(scene)) is not none
-    and (every pace: Pace { Tempo.of(playing_tempo(scene, pace)) is not none })
-}
-
 pub var performance = Performance(tunes.quarrel)
 pub var phase = Phase.ready
-
-// The playhead is on `beat`, and the pulse says how far through it. It only has a beat of its own
-// in a playback, so the note that's seen and heard is always the one that a wait would hold.
-pub live beat = if @phase == :replaying { @playback_beat } else { @performance.beat }
-pub var pulse = Pulse()
-var playback_beat = 0
-
-// A beat that the player has chosen in a review, to retake from.
-pub var picked: Int? = none
-
-var grips = Set<Grip>()
 
 // Stars are judged against the quarrel that's showing, so the performance has to be of that one,
 // and whole.
@@ -50,11 +27,14 @@ tested claim @performance.bassoon == tunes.quarrel.bassoon
 
 tested claim @performance.is_over() == (@phase is :over | :replaying)
 
-tested claim if @picked is some(from) {
-  @performance.is_over() and 0 <= from < @performance.clarinet.beats()
+tested claim if pick.beat is some(picked) {
+  @performance.is_over() and 0 <= picked < @performance.clarinet.beats()
 }
 
-pub live is_holding = @grips.size > 0
+// The playhead is on `beat`. It only has a beat of its own in a playback, so the note that's seen
+// and heard is always the one that a wait would hold.
+pub live beat = if @phase == :replaying { playback.beat } else { @performance.beat }
+
 pub live is_rolling = @phase is :playing | :paused | :replaying
 pub live is_reconciled = @performance.is_over() and is_peaceful(@performance.verdicts())
 pub live is_stepping = @phase == :playing and settings.pace == :stepwise
@@ -73,19 +53,18 @@ pub live told_slip = if @phase is :paused | :over | :replaying {
   none
 }
 
-pub live retake_beat: Int? = if @picked is none { @told_slip?.beat } else { @picked }
+// The beat on which the player would take over, in the retake that a review offers.
+pub live offered_takeover: Int? = if pick.beat is none { @told_slip?.beat } else { pick.beat }
+
+// In beats. With no clock to get ready for, Beat by beat has neither.
+live count_in: u8 = if settings.pace == :stepwise { 0 } else { 3 }
+live lead_in: u8 = if settings.pace == :stepwise { 0 } else { 4 }
 
 live tempo = if @phase == :replaying {
-  playback_tempo(tunes.scene)
+  metronome.playback_tempo(tunes.scene)
 } else {
-  playing_tempo(tunes.scene, settings.pace)
+  metronome.playing_tempo(tunes.scene, settings.pace)
 }
-
-live beat_seconds = 60.0 / @tempo
-
-fn playing_tempo(of: Scene, pace: Pace) -> F64 { F64(of.tempo) * pace.speed }
-
-fn playback_tempo(of: Scene) -> F64 { F64(of.tempo + playback_haste) }
 
 pub fn choose(scene_index: Int) {
   tunes.choose(scene_index)
@@ -103,34 +82,32 @@ pub fn restore_usual_tunes() {
 }
 
 fn open_quarrel() {
-  Speaker.hush()
-  @performance = Performance(tunes.quarrel)
-  @picked = none
+  replace_performance(Performance(tunes.quarrel))
   cues.open_quarrel()
   enter(:ready)
 }
 
-pub fn start() { retake(0) }
-
-pub fn pick(from: Int) { @picked = from }
-
-pub fn retake(from: Int) {
-  Speaker.hush()
-  @picked = none
-  @performance = if settings.pace == :stepwise {
-    @performance.retake(from)
-  } else {
-    @performance.retake(from, count_in: count_in, lead_in: lead_in)
-  }
-
+pub fn start() {
+  replace_performance(Performance(tunes.quarrel, count_in: @count_in))
   resume()
+}
+
+pub fn retake(takeover: Int) {
+  replace_performance(@performance.retake(takeover, count_in: @count_in, lead_in: @lead_in))
+  resume()
+}
+
+fn replace_performance(take next: Performance) {
+  sound.stop()
+  pick.clear()
+  @performance = next
 }
 
 // This takes the current beat from its beginning, to give the player time to react. A bell that
 // the pause cut short isn't struck again.
 pub fn resume() {
   enter(:playing)
-  @pulse = Pulse()
+  metronome.begin_beat()
   sound_beat(may_ring: false)
 }
 
@@ -141,31 +118,26 @@ pub fn pause() {
     else => return
   }
 
-  Speaker.hush()
+  sound.stop()
 }
 
 pub fn replay(beats_of_silence: Int = 1) {
   enter(:replaying)
-  @playback_beat = -beats_of_silence
-  @pulse = Pulse()
+  playback.rewind(beats_of_silence)
+  metronome.begin_beat()
 }
 
 fn enter(next: Phase) {
   @phase = next
-  @grips = Set<Grip>()
+  holding.end()
 }
 
 // A press spends its wait at once, so that even a quick tap counts.
 pub fn press(grip: Grip) {
   if @phase != :playing { return }
-  if not @is_holding { @performance.wait() }
-  @grips.add(grip)
+  if not holding.is_on { @performance.wait() }
+  holding.grab(grip)
 }
-
-pub fn release(grip: Grip) { @grips.swap_remove(grip) }
-
-// An open menu takes the keys, so the page would never hear one come up.
-pub fn release_keys() { @grips.retain(grip => grip is not :key(_)) }
 
 pub fn take_back() {
   if @phase == :playing { @performance.take_back() }
@@ -173,12 +145,12 @@ pub fn take_back() {
 
 pub fn step() {
   if not @is_stepping { return }
-  @pulse = Pulse()
+  metronome.begin_beat()
   next_beat()
 }
 
 fn next_beat() {
-  if @phase == :playing { @performance.advance(@is_holding) } else { @playback_beat += 1 }
+  if @phase == :playing { @performance.advance(holding.is_on) } else { playback.advance() }
 
   if @beat < tunes.quarrel.bassoon.size {
     sound_beat()
@@ -195,29 +167,20 @@ fn finish() {
 }
 
 fn sound_beat(may_ring: Bool = true) {
-  if settings.is_muted { return }
-  late = @pulse.fraction * @beat_seconds
   if @heard is some(heard) {
-    seconds = if heard.is_last { 2.0 * @beat_seconds } else { @beat_seconds }
-    resolves_sigh = heard.resolves_sigh and may_ring
-    Speaker.play(Sounding { ..heard, resolves_sigh }, seconds, late)
+    sound.play(heard, @tempo, may_ring)
   } else if @phase == :playing {
-    Speaker.tick(late)
+    sound.tick(@tempo)
   }
 }
 
 task keep_time {
   run while @is_sounding and not @is_stepping
 
-  var last_frame = await Window.next_frame()
-  loop {
-    now = await Window.next_frame()
-    if @pulse.pass_frame(max(now - last_frame, 0.0), @tempo) { next_beat() }
-    last_frame = now
-  }
+  await metronome.run(() => @tempo, () => next_beat())
 }
 
-// A key that's let go in another window is never reported, and pausing lets go of them all.
+// A key that's let go in another window is never reported, and pausing ends the hold.
 task pause_when_away {
   loop {
     await Window.wait_for(["blur", "visibilitychange"])

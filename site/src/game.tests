@@ -4,6 +4,7 @@ import ./keys { note_name }
 import ./listening { Silence, played }
 import ./playing { play_to }
 import ./reading { text_of }
+import ./speaker { Speaker }
 
 with test_tabs, Speaker = Silence {}
 

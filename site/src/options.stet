@@ -2,6 +2,7 @@
 import ./cues
 import ./game
 import ./help { Help }
+import ./holding
 import ./program { Tunes }
 import ./settings { Pace }
 
@@ -17,8 +18,8 @@ pub view Options() {
       <select
         value={settings.pace}
         on.change={settings.set_pace(value)}
-        on.mousedown={game.release_keys()}
-        on.keydown={if may_open_menu(event.key) { game.release_keys() }}
+        on.mousedown={holding.menu_opens()}
+        on.keydown={if may_open_menu(event.key) { holding.menu_opens() }}
       >
         for pace in Pace.all { <option value={pace.name}>{pace.label}</option> }
       </select>

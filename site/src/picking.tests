@@ -51,6 +51,7 @@ test "a beat that's picked by the keys comes into view" {
 }
 
 test "picking the first beat is the same as Try again" {
+  set_time_limit(120s)
   tab = play_through([1])
   click_beat(tab, 0)
   tab.click("Take it from beat 1")

@@ -2,6 +2,7 @@
 import widgets/list_keys
 import ./game
 import ./harmony { Verdict }
+import ./pick
 import ./scenes { scenes }
 import ./score { bring_into_view }
 import ./scoring { StarCount, outcome }
@@ -24,7 +25,7 @@ pub view Review() {
     <h2 id="ending"><Stars count={@ending.stars}/><span>{@ending.title}</span></h2>
     <p>"{tally(@verdicts)} {@advice}"</p>
     <div class="choices">
-      if game.retake_beat is some(from) {
+      if game.offered_takeover is some(from) {
         <Retake from={from} class.primary={not game.is_reconciled}/>
       }
       <button on.click={game.start()}>"Try again"</button>
@@ -52,8 +53,8 @@ pub view Picker() {
     if event.alt or event.meta { return }
     move = list_keys.move_for(event.key, :row) else return
     event.prevent_default()
-    beat = list_keys.item_after(move, game.retake_beat, @beats, :stop, _ => true) else return
-    game.pick(beat)
+    beat = list_keys.item_after(move, game.offered_takeover, @beats, :stop, _ => true) else return
+    pick.choose(beat)
     if not game.is_rolling { bring_into_view(beat) }
   }
 
@@ -65,8 +66,8 @@ pub view Picker() {
     aria-label="Beat to take it from"
     aria-valuemin="1"
     aria-valuemax={@beats}
-    aria-valuenow={(game.retake_beat else 0) + 1}
-    aria-valuetext={game.retake_beat.map(beat => "Beat {beat + 1}") else "None yet"}
+    aria-valuenow={(game.offered_takeover else 0) + 1}
+    aria-valuetext={game.offered_takeover.map(beat => "Beat {beat + 1}") else "None yet"}
     on.keydown={key_down(event)}
   >
     "Pick a beat to take it from there" <span>", with ← and →"</span>
