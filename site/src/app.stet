@@ -2,6 +2,7 @@ import ./controls { Controls }
 import ./cues
 import ./game
 import ./holding
+import ./keyboard
 import ./metronome
 import ./options { Options }
 import ./pick
@@ -28,8 +29,8 @@ task show_score_afresh {
 view Page() {
   <main
     class="light"
-    on.keydown={controls.key_down(event)}
-    on.keyup={controls.key_up(event)}
+    on.keydown={keyboard.key_down(event)}
+    on.keyup={keyboard.key_up(event)}
     on.contextmenu={holding.menu_opens()}
   >
     <header>

@@ -1,6 +1,6 @@
 import test_tabs { css, open_tab, wait }
 import ./listening { Silence }
-import ./playing { follow_cues, play_to, step_to }
+import ./playing { follow_cues, play_to, step_on, step_to }
 import ./reading { drawn_notes, drawn_verdicts, is_on_beat, restored, rushed, text_of }
 import ./speaker { Speaker }
 
@@ -176,4 +176,16 @@ test "with Alt or Command, the arrow key is left to the browser" {
 
   tab.press("right")
   expect is_on_beat(tab, 4)
+}
+
+test "a mouse that slides off the big button holds it until it's let go" {
+  set_time_limit(120s)
+  tab = step_to(0, address: "/?scene=7")
+  tab.hover("Hold to wait")
+  tab.pointer_down()
+  tab.point_at(css("h1"), 5.0, 5.0)
+  step_on(tab, 2, [])
+  tab.pointer_up()
+  step_on(tab, 2, [])
+  expect text_of(tab, "#waits") == "8 waits left" and tab.count(css(".held")) == 0
 }

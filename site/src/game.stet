@@ -132,11 +132,12 @@ fn enter(next: Phase) {
   holding.end()
 }
 
-// A press spends its wait at once, so that even a quick tap counts.
-pub fn press(grip: Grip) {
+// A press spends its wait at once, so that even a quick tap counts. Without a grip, it's only a
+// tap.
+pub fn press(grip: Grip?) {
   if @phase != :playing { return }
   if not holding.is_on { @performance.wait() }
-  holding.grab(grip)
+  if grip is some(held) { holding.grab(held) }
 }
 
 pub fn take_back() {

@@ -6,9 +6,6 @@ import ./holding
 import ./program { Tunes }
 import ./settings { Pace }
 
-// The arrows open it with Alt, or by themselves on a Mac. During play, Space is the game's.
-fn may_open_menu(key: Str) -> Bool { key is "Enter" | "F4" | "ArrowUp" | "ArrowDown" }
-
 pub view Options() {
   <footer>
     <Help/>
@@ -19,7 +16,7 @@ pub view Options() {
         value={settings.pace}
         on.change={settings.set_pace(value)}
         on.mousedown={holding.menu_opens()}
-        on.keydown={if may_open_menu(event.key) { holding.menu_opens() }}
+        on.keydown={holding.key_down_on_menu(event.key)}
       >
         for pace in Pace.all { <option value={pace.name}>{pace.label}</option> }
       </select>
