@@ -19,6 +19,9 @@
 
 body { background: var(--paper); color: var(--ink); }
 
+/* The words that are drawn on the score. */
+text { font-size: 14px; font-weight: 700; text-anchor: middle; dominant-baseline: central; }
+
 @media (prefers-reduced-motion: reduce) {
   *, ::before, ::after { animation: none !important; transition: none !important; }
 }

@@ -5,8 +5,8 @@ import ./game
 import ./holding
 import ./pressing { LiftButton, PressButton, finger_count }
 import ./review { Retake, Review }
-import ./score { show_score }
 import ./scoring { points, settled }
+import ./scrolling { show_score }
 import ./tunes
 
 pub view Controls() {
@@ -62,7 +62,7 @@ view Paused() {
     <BigButton label="Resume" caption="Paused" aria-describedby="slip" on.click={game.resume()}/>
     if game.told_slip is some(slip) {
       <p id="slip">{slip.advice()}</p>
-      <Retake from={slip.beat}/>
+      <Retake takeover={slip.beat}/>
     }
   </div>
 }

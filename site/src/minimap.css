@@ -3,7 +3,7 @@
 .place { display: grid; place-items: center; flex: 1; min-width: 0; margin-block: 2px; background: #ffffff0d; }
 .place svg { width: 100%; height: 0.95rem; }
 .clash { background: #ff5d732e; }
-.place.from { border-radius: 3px; box-shadow: inset 0 0 0 1.5px var(--paper); }
+.place.takeover { border-radius: 3px; box-shadow: inset 0 0 0 1.5px var(--paper); }
 
 /* On a phone a beat is only a few pixels wide, so the slip stands out of the row. */
 .place.slip { position: relative; border-radius: 3px; background: #eba6ff59; box-shadow: 0 0 0 2px var(--slip); }

@@ -1,13 +1,13 @@
 // A slim map of the whole piece.
 import ./harmony { Verdict }
-import ./score { Mark }
+import ./marks { Mark }
 
 // The part that's in view begins `position` beats into the piece, and `scrolled` pixels further on.
 // The style sheet works out how wide it is, so nothing has to be measured.
 pub view Minimap(
   verdicts: [Verdict],
   slip: Int?,
-  from: Int?,
+  takeover: Int?,
   position: F64,
   scrolled: F64,
   on.visit: Int,
@@ -17,7 +17,7 @@ pub view Minimap(
       <div
         class="place {verdict.name}"
         class.slip={slip == beat}
-        class.from={from == beat}
+        class.takeover={takeover == beat}
         role="presentation"
         data-beat={beat}
         on.click={on.visit(beat)}

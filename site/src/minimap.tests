@@ -36,7 +36,7 @@ test "the map follows each wait, and has the slip only while it's told" {
   tab.press("escape")
   expect marked(tab, "slip") == "10"
   tab.click("Take it from beat 11")
-  expect marked(tab, "slip") is none and marked(tab, "from") == "10"
+  expect marked(tab, "slip") is none and marked(tab, "takeover") == "10"
 }
 
 test "at either size, the longest review has its slip in view and all of its verdicts on the map" {
@@ -87,7 +87,7 @@ test "at rest, a click on the map brings that place into view, and picks nothing
   for beat in [16, 0, 9] {
     expect not is_in_view(tab, "#beat-{beat}")
     tab.click(place(beat))
-    expect is_in_view(tab, "#beat-{beat}") and marked(tab, "from") is none
+    expect is_in_view(tab, "#beat-{beat}") and marked(tab, "takeover") is none
     expect_true_frame(tab)
   }
 }

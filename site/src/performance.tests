@@ -57,16 +57,16 @@ test "retake after retake ends as the same waits do from the top, whatever is pr
   beats = quarrel.bassoon.size
   var performance = performed(quarrel, List.filled_by(quarrel.waits(), _ => rng.below(beats)))
   for _ in 0..4 {
-    from = rng.below(performance.clarinet.beats())
-    kept = waits_in(performance.clarinet).filter(beat => beat < from)
-    performance = performance.retake(from, count_in: 3, lead_in: 4)
-    while performance.beat < from {
+    takeover = rng.below(performance.clarinet.beats())
+    kept = waits_in(performance.clarinet).filter(beat => beat < takeover)
+    performance = performance.retake(takeover, count_in: 3, lead_in: 4)
+    while performance.beat < takeover {
       performance.wait()
       performance.advance(true)
       expect performance.waits_left() == quarrel.waits() - kept.size
     }
 
-    added = List.filled_by(3, _ => from + rng.below(beats - from))
+    added = List.filled_by(3, _ => takeover + rng.below(beats - takeover))
     play_on(edit performance, added, beats)
     expect performance.clarinet == performed(quarrel, kept + added).clarinet
   }

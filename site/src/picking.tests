@@ -23,10 +23,10 @@ test "a click picks any beat on which the clarinet played, and the slip stays ma
     expect offer(tab) == "Take it from beat {number}"
   }
 
-  expect text_of(tab, ".window .slip, .window .from") == "Slip 5 | From 15"
+  expect text_of(tab, ".window .slip, .window .takeover") == "Slip 5 | From 15"
   expect tab.has_text(css(".review"), "Peace slipped away on beat 5. Wait there.")
   click_beat(tab, 4)
-  expect offer(tab) == "Take it from beat 5" and tab.count(css(".from")) == 0
+  expect offer(tab) == "Take it from beat 5" and tab.count(css(".takeover")) == 0
 }
 
 test "the keys go from the slip, and stop at the clarinet's first and last beats" {
@@ -47,7 +47,7 @@ test "a beat that's picked by the keys comes into view" {
   tab = step_through([])
   tab.resize(390, 800)
   tab.press_in(picker, "end")
-  expect is_in_view(tab, ".window .from")
+  expect is_in_view(tab, ".window .takeover")
 }
 
 test "picking the first beat is the same as Try again" {
@@ -118,7 +118,7 @@ test "no slip, pick or kept wait outlasts a change of tunes or quarrel" {
     else => tab.click(css(".scene:first-child"))
   }
 
-  expect tab.count(css(".slip, .from, .pick, .picker, .spent")) == 0 and offer(tab) == ""
+  expect tab.count(css(".slip, .takeover, .pick, .picker, .spent")) == 0 and offer(tab) == ""
   if tab.is_visible("Usual tunes") { tab.click("Usual tunes") }
   tab.click(css(".scene:first-child"))
   tab.click("Start")

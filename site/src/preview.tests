@@ -6,7 +6,7 @@ import ./composer { compose }
 import ./listening { Silence }
 import ./performance { Performance }
 import ./playing { step_to }
-import ./reading { drawn_outlook, drawn_verdicts, letter, text_of }
+import ./reading { drawn_preview, drawn_verdicts, letter, text_of }
 import ./scenes { scenes }
 import ./speaker { Speaker }
 
@@ -14,14 +14,14 @@ with test_tabs, Speaker = Silence {}
 
 test "the preview warns that a wait would spoil the sigh that's sounding" {
   tab = step_to(7, address: "/?scene=3")
-  expect drawn_verdicts(tab)[7..8] == "s" and drawn_outlook(tab)[..11] == "       x..x"
+  expect drawn_verdicts(tab)[7..8] == "s" and drawn_preview(tab)[..11] == "       x..x"
   expect text_of(tab, "#forecast")
     == "Beat 8: sigh, or clash if you wait. Beat 9: harmony, or harmony if you wait."
 }
 
 test "the preview tells that a wait would make a sigh of the clash that's sounding" {
   tab = step_to(11, address: "/?scene=2")
-  expect drawn_verdicts(tab)[11..12] == "x" and drawn_outlook(tab)[..14] == "           s.x"
+  expect drawn_verdicts(tab)[11..12] == "x" and drawn_preview(tab)[..14] == "           s.x"
   expect text_of(tab, "#forecast")
     == "Beat 12: clash, or sigh if you wait. Beat 13: harmony, or harmony if you wait."
   tab.press("right")
@@ -30,7 +30,7 @@ test "the preview tells that a wait would make a sigh of the clash that's soundi
 
 test "the forecast leaves out a sounding beat that a wait wouldn't change" {
   tab = step_to(3)
-  expect drawn_outlook(tab) == "   .s......x.x.x_"
+  expect drawn_preview(tab) == "   .s......x.x.x_"
   expect text_of(tab, "#forecast") == "Beat 5: harmony, or sigh if you wait."
 }
 
@@ -46,7 +46,7 @@ fn expect_whole_preview(tab: BrowserTab, performance: Performance) {
   for beat, after in waited.verdicts() {
     before = performance.verdicts()[beat]
     if can_wait and (beat >= now or after != before) {
-      marks.push(".outlook [data-beat='{beat}'] .{after.name}")
+      marks.push(".preview [data-beat='{beat}'] .{after.name}")
     }
 
     if beat == now + 1 or (beat <= now and after != before) {
@@ -55,8 +55,8 @@ fn expect_whole_preview(tab: BrowserTab, performance: Performance) {
     }
   }
 
-  // Asking for all the marks at once is much quicker than drawn_outlook.
-  expect tab.count(css(".outlook .mark")) == marks.size
+  // Asking for all the marks at once is much quicker than drawn_preview.
+  expect tab.count(css(".preview .mark")) == marks.size
   if can_wait { expect tab.count(css(marks.join(", "))) == marks.size }
   expect text_of(tab, "#forecast") == spoken.join(" ")
 }

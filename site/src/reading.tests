@@ -24,8 +24,8 @@ pub fn drawn_verdicts(tab: BrowserTab) -> Text {
 }
 
 // A letter for each mark of the row "If you wait now", and a space for each beat that has none.
-pub fn drawn_outlook(tab: BrowserTab) -> Text {
-  read_letters(tab, (beat, name) => ".outlook [data-beat='{beat}'] .{name}")
+pub fn drawn_preview(tab: BrowserTab) -> Text {
+  read_letters(tab, (beat, name) => ".preview [data-beat='{beat}'] .{name}")
 }
 
 // A letter for each place on the map.

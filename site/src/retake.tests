@@ -19,16 +19,16 @@ test "two retakes lead from one star to three" {
   wait(500ms)
   for count in [3, 2, 1] {
     expect text_of(tab, ".wait small") == "Starting in {count}, yours from beat 11"
-    expect figures(tab) == "1 wait left | 75" and tab.count(css(".now, .outlook")) == 0
+    expect figures(tab) == "1 wait left | 75" and tab.count(css(".now, .preview")) == 0
     tab.press("space")
     wait(1s)
   }
 
   for (note, points) in [("G", 75), ("E", 85), ("C", 95), ("A", 105)] {
     expect text_of(tab, ".wait small") == "You take over on beat 11"
-    expect text_of(tab, ".window .from, .handover") == "From 11 | You take over here"
+    expect text_of(tab, ".window .takeover, .takeover-notice") == "From 11 | You take over here"
     expect tab.count(css(".slip")) == 0
-    expect text_of(tab, ".clarinet .now text") == note and tab.count(css(".outlook")) == 0
+    expect text_of(tab, ".clarinet .now text") == note and tab.count(css(".preview")) == 0
     tab.press("space")
     expect figures(tab) == "1 wait left | {points}"
     wait(1s)
@@ -36,10 +36,10 @@ test "two retakes lead from one star to three" {
 
   expect Speaker.tick.calls.size == 3 + 3 and clarinet_since(17) == "G E C A G"
   expect figures(tab) == "1 wait left | 115" and tab.is_visible("If you wait now")
-  expect tab.count(css(".handover")) == 0
+  expect tab.count(css(".takeover-notice")) == 0
   tab.press("space")
   wait(7s)
-  expect tab.count(css(".from")) == 0
+  expect tab.count(css(".takeover")) == 0
   expect text_of(tab, "#points") == "185" and stars(tab) == 2
   wait(15s)
   expect clarinet_since(17 + 11) == "E C D G - F G E C A G - A C D B C"

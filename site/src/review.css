@@ -3,22 +3,6 @@ h2 { display: flex; gap: 0.6rem; margin: 0; font: italic 700 1.6rem/1.2 var(--fo
 p { margin: 0; font-size: 0.92rem; color: var(--soft-ink); }
 .choices { display: flex; flex-wrap: wrap; justify-content: center; gap: 0.5rem; margin-top: 0.2rem; }
 
-.picker {
-  position: absolute;
-  inset: calc(var(--score-height) - 1.65rem) 0 auto;
-  width: fit-content;
-  margin-inline: auto;
-  padding-inline: 0.6rem;
-  border-radius: 0.6rem;
-  font: italic clamp(0.8rem, 1.8vw, 0.95rem) / 1.3 var(--font-heading);
-  color: #d8d0ee;
-  pointer-events: none;
-}
-
-.picker:focus { outline: 2px solid var(--paper); outline-offset: 0; }
-.picker:not(:focus) span { display: none; }
-.unseen:not(:focus) { opacity: 0; }
-
 .stars { font-style: normal; color: #9a8fb055; white-space: nowrap; }
 .won { color: #e39a00; }
 

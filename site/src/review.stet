@@ -1,10 +1,7 @@
 // How a performance went, and what to do next.
-import widgets/list_keys
 import ./game
 import ./harmony { Verdict }
-import ./pick
 import ./scenes { scenes }
-import ./score { bring_into_view }
 import ./scoring { StarCount, outcome }
 import ./tunes
 
@@ -25,8 +22,8 @@ pub view Review() {
     <h2 id="ending"><Stars count={@ending.stars}/><span>{@ending.title}</span></h2>
     <p>"{tally(@verdicts)} {@advice}"</p>
     <div class="choices">
-      if game.offered_takeover is some(from) {
-        <Retake from={from} class.primary={not game.is_reconciled}/>
+      if game.offered_takeover is some(takeover) {
+        <Retake takeover={takeover} class.primary={not game.is_reconciled}/>
       }
       <button on.click={game.start()}>"Try again"</button>
       if game.phase == :replaying {
@@ -39,39 +36,8 @@ pub view Review() {
   </div>
 }
 
-pub view Retake(from: Int, ...button) {
-  <button on.click={game.retake(from)} ...>"Take it from beat {from + 1}"</button>
-}
-
-// The arrows only pick while this has the focus. Otherwise one → too many, at the end of Beat by
-// beat, would move the retake off the slip.
-pub view Picker() {
-  live beats = game.performance.clarinet.beats()
-
-  fn key_down(event: KeyEvent) {
-    // With Alt or Command, the arrows are the browser's Back and Forward.
-    if event.alt or event.meta { return }
-    move = list_keys.move_for(event.key, :row) else return
-    event.prevent_default()
-    beat = list_keys.item_after(move, game.offered_takeover, @beats, :stop, _ => true) else return
-    pick.choose(beat)
-    if not game.is_rolling { bring_into_view(beat) }
-  }
-
-  <div
-    class="picker"
-    class.unseen={game.is_rolling}
-    role="slider"
-    tabindex="0"
-    aria-label="Beat to take it from"
-    aria-valuemin="1"
-    aria-valuemax={@beats}
-    aria-valuenow={(game.offered_takeover else 0) + 1}
-    aria-valuetext={game.offered_takeover.map(beat => "Beat {beat + 1}") else "None yet"}
-    on.keydown={key_down(event)}
-  >
-    "Pick a beat to take it from there" <span>", with ← and →"</span>
-  </div>
+pub view Retake(takeover: Int, ...button) {
+  <button on.click={game.retake(takeover)} ...>"Take it from beat {takeover + 1}"</button>
 }
 
 view Onward() {

@@ -32,15 +32,15 @@ test "a later scene shows its cues when asked" {
 
 test "the bottom row shows what a wait would do, while there's one to spend" {
   tab = play_to(3)
-  expect tab.is_visible("If you wait now") and tab.count(css(".outlook .mark")) == 14
-  expect tab.count(css(".outlook .harmony")) == 9
+  expect tab.is_visible("If you wait now") and tab.count(css(".preview .mark")) == 14
+  expect tab.count(css(".preview .harmony")) == 9
   for (beat, name) in [(4, "sigh"), (11, "clash"), (13, "clash"), (15, "clash"), (16, "alone")] {
-    expect tab.count(css(".outlook [data-beat='{beat}'] .{name}")) == 1
+    expect tab.count(css(".preview [data-beat='{beat}'] .{name}")) == 1
   }
 
   tab.press("space")
   tab.press("space")
-  expect not tab.is_visible("If you wait now") and tab.count(css(".outlook")) == 0
+  expect not tab.is_visible("If you wait now") and tab.count(css(".preview")) == 0
 }
 
 fn is_in_line(one: BoundingBox, other: BoundingBox) -> Bool {
@@ -58,13 +58,13 @@ fn beats_on_screen(tab: BrowserTab, selector: Str) -> List<Int> {
 test "each mark of the preview stands under the beat that it judges" {
   set_time_limit(120s)
   tab = step_to(3)
-  expect beats_on_screen(tab, ".outlook .harmony") == [3, 5, 6, 7, 8, 9, 10, 12, 14]
-  expect beats_on_screen(tab, ".outlook .sigh") == [4]
-  expect beats_on_screen(tab, ".outlook .clash") == [11, 13, 15]
-  expect beats_on_screen(tab, ".outlook .alone") == [16]
+  expect beats_on_screen(tab, ".preview .harmony") == [3, 5, 6, 7, 8, 9, 10, 12, 14]
+  expect beats_on_screen(tab, ".preview .sigh") == [4]
+  expect beats_on_screen(tab, ".preview .clash") == [11, 13, 15]
+  expect beats_on_screen(tab, ".preview .alone") == [16]
 
   lowest = tab.bounding_boxes(css(".note rect")).map(box => box.y + box.height).max()
-  for mark in tab.bounding_boxes(css(".outlook .mark")) {
+  for mark in tab.bounding_boxes(css(".preview .mark")) {
     expect mark.y > (lowest else panic("no notes"))
   }
 }
@@ -103,7 +103,7 @@ test "the sounding beat's mark stays clear of the row's label, on any screen" {
   // The mark rolls toward the label, and is nearest as its beat ends.
   wait(400ms)
   expect is_on_beat(tab, 3)
-  mark = tab.bounding_box(css(".outlook [data-beat='3']"))
+  mark = tab.bounding_box(css(".preview [data-beat='3']"))
   label = tab.bounding_box(css(".playhead span"))
   expect label.x + label.width < mark.x
 }

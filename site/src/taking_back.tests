@@ -5,7 +5,7 @@ import ./playing {
   Screen, laptop, open_on, play_to, step_on, step_through, step_to, tap_start, upright_phone,
 }
 import ./reading {
-  drawn_outlook, drawn_verdicts, figures, is_on_beat, mapped_verdicts, rushed, stars, text_of,
+  drawn_preview, drawn_verdicts, figures, is_on_beat, mapped_verdicts, rushed, stars, text_of,
 }
 import ./speaker { Speaker }
 
@@ -20,7 +20,7 @@ fn telling(tab: BrowserTab) -> (Text, Text, Text, Text?, Text) {
   (
     drawn_verdicts(tab),
     mapped_verdicts(tab),
-    drawn_outlook(tab),
+    drawn_preview(tab),
     tab.attribute(css(".window > svg"), "aria-label"),
     tab.screen(),
   )
@@ -33,7 +33,7 @@ test "Backspace mends a tap that bounced, and everything follows at once" {
   after_one_tap = telling(tab)
   tab.press("space")
   expect waits_left(tab) == "0 waits left" and drawn_verdicts(tab)[4..7] == "xxx"
-  expect tab.count(css(".outlook")) == 0 and text_of(tab, "#forecast") == "Beat 5: clash."
+  expect tab.count(css(".preview")) == 0 and text_of(tab, "#forecast") == "Beat 5: clash."
 
   tab.press("backspace")
   expect waits_left(tab) == "1 wait left" and is_on_beat(tab, 3)

@@ -71,7 +71,7 @@ class LightTheme(unittest.TestCase):
         self.page.move("pace", "slow")
         self.page.move("click", "Take it from beat 11")
         self.page.move("click", "Pause")
-        self.assert_readable(".desk, .handover, .from", ["Resume", "From 11", "You take over here"])
+        self.assert_readable(".desk, .takeover-notice, .takeover", ["Resume", "From 11", "You take over here"])
 
 
 class DarkTheme(LightTheme):
