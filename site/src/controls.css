@@ -68,33 +68,3 @@ button:has(> .label) { position: relative; }
 
 .paused { display: flex; flex: 1; flex-wrap: wrap; align-items: center; justify-content: center; gap: 0.8rem 0.6rem; }
 .paused p { margin: 0; font-size: 0.92rem; color: var(--soft-ink); text-align: center; }
-
-/* The desk is always as tall as a review, so that New tunes doesn't jump up when it ends one. */
-@media (max-width: 820px) {
-  .desk { grid-template-columns: 1fr 1fr; align-content: start; min-height: 13rem; margin-top: 0.8rem; padding-bottom: 0.8rem; }
-  .middle { grid-area: 1 / 1 / 2 / 3; }
-  .take-back { grid-area: 2 / 1 / 3 / 3; top: calc(100% + 0.6rem); height: 2.75rem; padding-inline: 1.2rem; }
-  .big { height: 4.5rem; font-size: 1.5rem; }
-  .tokens { flex-wrap: nowrap; gap: 1px; max-width: 42vw; }
-  .tokens svg { width: 1.6rem; height: 1.6rem; min-width: 0; flex: 0 1 auto; }
-  .figure strong { font-size: 1.6rem; }
-}
-
-@media (max-width: 600px) {
-  .desk { min-height: 16.5rem; }
-}
-
-/* A short screen has room for one row. A review's buttons reach under the figures on either side. */
-@media (height < 500px) and (width > 600px) {
-  .desk { grid-template-columns: 8rem minmax(0, 1fr) 8rem; align-content: normal; align-items: start; column-gap: 0.5rem; min-height: 6.5rem; margin-top: 0.4rem; padding-bottom: 0; }
-  .middle { grid-area: 1 / 2; }
-  .take-back { grid-area: 1 / 3 / 2 / 4; top: 3.1rem; height: 2.25rem; padding-inline: 0.7rem; }
-  .big { height: 4.5rem; font-size: 1.5rem; }
-  .figure { font-size: 0.8rem; }
-  .figure strong { font-size: 1.6rem; }
-  .tokens { flex-wrap: nowrap; gap: 1px; max-width: 8rem; }
-  .tokens svg { width: 1.6rem; height: 1.6rem; min-width: 0; flex: 0 1 auto; }
-  .paused:has(p) { display: grid; grid-template-columns: max-content auto; justify-items: center; gap: 0.2rem 0.6rem; }
-  .paused:has(p) .big { grid-row: span 2; padding-inline: 1.2rem; }
-  .paused p { font-size: 0.82rem; }
-}

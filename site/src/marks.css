@@ -31,8 +31,3 @@
 
 .legend li { display: flex; align-items: center; gap: 0.4rem; margin: 0; }
 .legend svg { width: 1.3rem; border-radius: 50%; background: var(--night); }
-
-/* On a small screen the legend goes last, to keep the button near the score. */
-@media (max-width: 660px) {
-  .legend { order: 1; margin-top: 1.2rem; }
-}

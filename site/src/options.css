@@ -2,8 +2,3 @@ footer { display: flex; flex-wrap: wrap; align-items: center; justify-content: c
 label { display: flex; align-items: center; gap: 0.5rem; font-size: 0.82rem; font-weight: 400; }
 input { margin: 0; }
 select { width: auto; min-height: 0; height: 1.9rem; padding-block: 0; background-color: transparent; }
-
-/* Take back a wait hangs a little below the desk, and these windows have no height to spare for it. */
-@media (width > 820px) and ((width < 1200px) or (height < 720px) or (pointer: coarse)) {
-  footer { margin-top: 0.8rem; }
-}

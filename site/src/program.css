@@ -20,19 +20,4 @@ nav { display: flex; gap: 0.25rem; }
 .tunes { display: flex; touch-action: manipulation; }
 .usual { width: 7.5rem; }
 
-/* New tunes has to stay under a finger or the mouse for another go. So Usual tunes has its place kept
-   for it, or where there's room, is balanced by as much space on the left. */
-@media (width < 920px) {
-  .tunes:not(:has(.usual)) { padding-right: 7.5rem; }
-}
-
-@media (width >= 920px) {
-  :global(footer):has(.usual) { padding-left: 7.5rem; }
-}
-
 p { margin: 0; font-size: 0.95rem; color: var(--soft-ink); }
-
-@media (max-width: 600px) {
-  nav { width: 100%; }
-  .scene { flex: 1; width: auto; min-width: 0; }
-}

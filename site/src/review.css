@@ -14,10 +14,3 @@ p { margin: 0; font-size: 0.92rem; color: var(--soft-ink); }
 }
 
 @keyframes rise { from { opacity: 0; } }
-
-@media (height < 500px) and (width > 600px) {
-  .review { grid-template-columns: minmax(0, 1fr); gap: 0; }
-  h2 { font-size: 1.25rem; }
-  p { min-height: 1.5rem; font-size: 0.82rem; line-height: 1.2; }
-  .choices { width: max-content; }
-}

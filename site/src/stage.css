@@ -41,15 +41,3 @@
 .right .speech { border-bottom-left-radius: 2px; background: #c8e9ff; rotate: 1.5deg; }
 
 @keyframes speak { from { scale: 0.85; } }
-
-@media (max-width: 600px) {
-  .stage { grid-template: "left right" 5.2rem "pair pair" / 1fr 1fr; column-gap: 0.7rem; align-items: end; }
-  .speech { padding: 0.35em 0.6em 0.45em; font-size: min(0.92rem, 3.8vw); }
-}
-
-/* A short phone has no room for their words above them. */
-@media (max-width: 600px) and (height < 730px) {
-  .stage { grid-template: "left pair right" var(--puppet-height) / minmax(0, 1fr) auto minmax(0, 1fr); column-gap: 0; align-items: center; }
-  .pair { margin-inline: -1rem; }
-  .speech { font-size: min(0.92rem, 3.3vw); }
-}
