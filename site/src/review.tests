@@ -102,3 +102,16 @@ test "Escape, or leaving the window, stops the playback and leaves the review" {
   expect summary(tab) == "3 | Perfect harmony | 0 clashes and 2 sighs. Bravo! | 200"
   expect tab.is_visible("Play it back") and not tab.is_visible("Resume")
 }
+
+test "the steps in README.md win the first quarrel" {
+  set_time_limit(120s)
+  tab = open_tab("/")
+  tab.type("Pace", "Beat by beat")
+  tab.click("Start")
+  for (key, times) in [("right", 3), ("space", 1), ("right", 6), ("space", 1), ("right", 8)] {
+    for _ in 0..times { tab.press(key) }
+  }
+
+  expect summary(tab) == "3 | Perfect harmony | 0 clashes and 2 sighs. Bravo! | 200"
+  expect tab.is_visible("Stop playback")
+}
